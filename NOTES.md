@@ -1,0 +1,15 @@
+# Notes
+
+## Open questions about the spec
+- **What if two sounds tie for an animal's highest trust?** It follows either. An animal that trusts nothing follows nothing.
+- **What is "just before food"?** Feeding has to be the cook's very next move. Any other move, even a step, means that the sound brought nothing.
+- **Does a pen's gate have to be shut to win?** No. Every animal only has to stand in its own kind's pen once the dust settles.
+- **Is progress kept between runs?** No. The spec asks for no files, so every yard is open from the start.
+
+## Rules that must always hold
+1. An animal learns only from a sound that it was close enough to hear, and food that it actually got. A sound that brings it nothing fades.
+2. An animal runs only to the sound that it trusts most.
+3. I can always see every animal's trust in every sound, as whole numbers.
+4. No animal ever passes through a shut gate, not even the bull.
+5. I win just when every animal is in its own pen, and never with the supper ruined.
+6. Every yard can be won with the feed that it gives me, and I can take back any move.
