@@ -1,0 +1,28 @@
+// What a yard is made of, and who can stand where.
+import ./grid { Spot }
+
+// `symbol` stands for the tile in a plan.
+pub table Tile | symbol: Char {
+  grass        | '.'
+  fence        | '#'
+  shut_gate    | '+'
+  open_gate    | '/'
+  supper       | 'S'
+}
+
+pub fn Tile.from_symbol(symbol: Char) -> Tile? {
+  Tile.all.first_where(tile => tile.symbol == symbol)
+}
+
+pub table Tile.lets_cook_in(self) -> Bool {
+  :grass or :open_gate            => true
+  :fence or :shut_gate or :supper => false
+}
+
+pub type Ground { rows: [[Tile; grid.width]; grid.height] }
+
+pub fn Ground.fenced() -> Ground { Ground { rows: [[Tile.fence; grid.width]; grid.height] } }
+
+pub fn Ground.at(self, spot: Spot) -> Tile { @rows[spot.y][spot.x] }
+
+pub fn Ground.put(edit self, spot: Spot, tile: Tile) { @rows[spot.y][spot.x] = tile }

@@ -1,0 +1,20 @@
+// Short ways to write moves in tests.
+import ./yard { Move, Yard }
+
+pub table move_for(letter: Char) -> Move? {
+  'U'  => :walk(:up)
+  'D'  => :walk(:down)
+  'L'  => :walk(:left)
+  'R'  => :walk(:right)
+  's'  => :shut_gates
+  else => none
+}
+
+// Returns the yard after a move for each letter.
+pub fn after(take yard: Yard, letters: Str) -> Yard {
+  for letter in letters.chars {
+    yard.play(move_for(letter) else panic("no move is {letter}"))
+  }
+
+  yard
+}
