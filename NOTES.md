@@ -13,3 +13,8 @@
 4. No animal ever passes through a shut gate, not even the bull.
 5. I win just when every animal is in its own pen, and never with the supper ruined.
 6. Every yard can be won with the feed that it gives me, and I can take back any move.
+
+## Other rules
+- The cook can share a spot with an animal, so a herd never traps her.
+- Walking into a shut gate opens it, and takes the move. A gate can't be shut on an animal.
+- A refused move, such as walking into a fence, isn't a move, so feed still counts after it.

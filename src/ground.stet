@@ -1,4 +1,5 @@
 // What a yard is made of, and who can stand where.
+import ./animal { Kind }
 import ./grid { Spot }
 
 // `symbol` stands for the tile in a plan.
@@ -17,6 +18,11 @@ pub fn Tile.from_symbol(symbol: Char) -> Tile? {
 pub table Tile.lets_cook_in(self) -> Bool {
   :grass or :open_gate            => true
   :fence or :shut_gate or :supper => false
+}
+
+pub table Tile.lets_in(self, kind: Kind) -> Bool {
+  :grass or :open_gate            | _ => true
+  :fence or :shut_gate or :supper | _ => false
 }
 
 pub type Ground { rows: [[Tile; grid.width]; grid.height] }

@@ -7,6 +7,10 @@ pub table move_for(letter: Char) -> Move? {
   'L'  => :walk(:left)
   'R'  => :walk(:right)
   's'  => :shut_gates
+  'g'  => :call(:gong)
+  'w'  => :call(:whistle)
+  'p'  => :call(:pail)
+  'f'  => :feed
   else => none
 }
 

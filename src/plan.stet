@@ -1,33 +1,58 @@
 // Builds a yard from a drawing of it.
+import ./animal { Animal, Kind }
 import ./grid { Column, Row, Spot }
 import ./ground { Ground, Tile }
+import ./mind { Mind }
 import ./yard { Yard }
 
-// `map` has a tile's symbol for each spot, or @ for the cook, who starts on grass. Whatever it
-// leaves out, to the right or below, is fence.
-pub data Plan { map: Text }
+pub data Plan {
+  // This has a tile's symbol for each spot, or else @ for the cook or an animal's number, and they
+  // start on grass. Whatever it leaves out, to the right or below, is fence.
+  map: Text,
+  animals: List<(Kind, Mind)> = [],  // numbered from 1
+  scoops: Size = 0,
+}
 
-pub type BadPlan = too_large | unknown_symbol(Char) | needs_one_cook
+pub type BadPlan = too_large | unknown_symbol(Char) | needs_exactly_one(Char)
 
 pub fn Plan.build(self) -> Yard {
-  var ground = Ground.fenced(), cooks = List<Spot>()
+  var ground = Ground.fenced()
+  animal_symbols = "123456789".char_list()
+  if @animals.size > animal_symbols.size { fail BadPlan.too_large }
+  for (spot, symbol) in @symbols() {
+    is_standing = symbol == '@' or animal_symbols[..@animals.size].has(symbol)
+    tile = if is_standing { Tile.grass } else { Tile.from_symbol(symbol) }
+    ground.put(spot, tile else fail BadPlan.unknown_symbol(symbol))
+  }
+
+  var animals = List<Animal>()
+  for index, (kind, mind) in @animals {
+    animals.push(Animal { kind, mind, at: @find(animal_symbols[index]) })
+  }
+
+  Yard(ground, @find('@'), animals, @scoops)
+}
+
+fn Plan.symbols(self) -> List<(Spot, Char)> {
+  var symbols = List<(Spot, Char)>()
   for y, line in @map.lines() {
     for x, symbol in line.char_list() {
       (some(column), some(row)) = (Column.of(x), Row.of(y)) else fail BadPlan.too_large
-      spot = Spot { x: column, y: row }
-      ground.put(spot, :grass)
-      match symbol {
-        '@' => cooks.push(spot)
-        else => ground.put(spot, Tile.from_symbol(symbol) else fail BadPlan.unknown_symbol(symbol))
-      }
+      symbols.push((Spot { x: column, y: row }, symbol))
     }
   }
 
-  [cook] = cooks else fail BadPlan.needs_one_cook
-  Yard(ground, cook)
+  symbols
+}
+
+fn Plan.find(self, wanted: Char) -> Spot {
+  found = @symbols().filter(((_, symbol)) => symbol == wanted)
+  [(spot, _)] = found else fail BadPlan.needs_exactly_one(wanted)
+  spot
 }
 
 expect Plan { map: "..\n.@" }.build().cook == Spot { x: 1, y: 1 }
-expect Plan { map: "@?" }.build() fails :unknown_symbol('?')
-expect Plan { map: "@@" }.build() fails :needs_one_cook
+expect Plan { map: "@1" }.build() fails :unknown_symbol('1')
+expect Plan { map: "@@" }.build() fails :needs_exactly_one('@')
+expect Plan { map: "@", animals: [(:pig, Mind())] }.build() fails :needs_exactly_one('1')
 expect Plan { map: "@..............." }.build() fails :too_large

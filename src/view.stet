@@ -15,7 +15,8 @@ const move_keys: List<(Key, Move)> = [
 
 table explain(refusal: Refusal) -> Str {
   :in_the_way      => "You can't walk there."
-  :no_gate_to_shut => "There's no open gate beside you."
+  :no_gate_to_shut => "There's no open gate beside you with nobody in it."
+  :no_feed         => "The feed is all gone."
 }
 
 // This runs again after every key or timer, so it changes the state only inside a handler.

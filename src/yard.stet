@@ -1,21 +1,62 @@
 // One yard in play, and what the cook's moves do to it.
+import ./animal { Animal }
 import ./grid { Direction, Spot }
 import ./ground { Ground }
+import ./mind { Sound }
 
-pub type Move = walk(Direction) | shut_gates
+pub type Move = walk(Direction) | shut_gates | call(Sound) | feed
 
 // Why a move wasn't made. A refused move changes nothing.
-pub type Refusal = in_the_way | no_gate_to_shut
+pub type Refusal = in_the_way | no_gate_to_shut | no_feed
 
-pub type Yard { pub readonly ground: Ground, pub readonly cook: Spot }
+pub type Yard {
+  pub readonly ground: Ground,
+  pub readonly cook: Spot,  // She can squeeze in beside an animal, so it may share her spot.
+  pub readonly animals: List<Animal>,
+  pub readonly scoops: Size,
+}
 
-pub fn Yard.new(ground: Ground, cook: Spot) -> Yard { Yard { ground, cook } }
+pub fn Yard.new(ground: Ground, cook: Spot, take animals: List<Animal>, scoops: Size) -> Yard {
+  Yard { ground, cook, animals, scoops }
+}
+
+pub fn Yard.is_in_earshot(self, spot: Spot, sound: Sound) -> Bool {
+  spot.distance(@cook) <= sound.earshot
+}
+
+// Feed lands at the cook's feet. An animal gets some if it's beside her, or one step of its own
+// from being so.
+pub fn Yard.can_reach_feed(self, animal: Animal) -> Bool {
+  animal.at.distance(@cook) <= 1 or Direction.all.any(direction => {
+    animal.at.step(direction) is some(nearer)
+      and nearer.distance(@cook) == 1
+      and @ground.at(nearer).lets_in(animal.kind)
+  })
+}
+
+fn Yard.is_taken(self, spot: Spot) -> Bool { @animals.any(animal => animal.at == spot) }
 
 pub fn Yard.play(edit self, move: Move) {
   match move {
     :walk(direction) => @walk(direction)
     :shut_gates => @shut_gates()
+    :feed => @scoops = Size.of(@scoops - 1) else fail Refusal.no_feed
+    :call(_) => {}
   }
+
+  @animals = @animals.map(animal => @having_noticed(animal, move))
+}
+
+// Returns the animal once it has taken in the cook's move.
+fn Yard.having_noticed(self, take animal: Animal, move: Move) -> Animal {
+  hears: Sound? = if move is :call(sound) and @is_in_earshot(animal.at, sound) {
+    sound
+  } else {
+    none
+  }
+
+  animal.mind.learn(got_food: move is :feed and @can_reach_feed(animal), hears: hears)
+  animal
 }
 
 // Walking into a shut gate opens it, and takes the whole move.
@@ -37,4 +78,6 @@ fn Yard.shut_gates(edit self) {
   for gate in gates { @ground.put(gate, :shut_gate) }
 }
 
-fn Yard.can_shut(self, spot: Spot) -> Bool { @ground.at(spot) is :open_gate }
+fn Yard.can_shut(self, spot: Spot) -> Bool {
+  @ground.at(spot) is :open_gate and not @is_taken(spot)
+}
