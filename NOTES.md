@@ -18,3 +18,5 @@
 - The cook can share a spot with an animal, so a herd never traps her.
 - Walking into a shut gate opens it, and takes the move. A gate can't be shut on an animal.
 - A refused move, such as walking into a fence, isn't a move, so feed still counts after it.
+- When an animal's two gaps to the cook are equal, it tries left or right first. The nearest animal steps first, and in a tie the one with the lower number.
+- A pen doesn't hold an animal. It still comes when it's called, unless a gate or a fence stops it.

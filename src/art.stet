@@ -20,6 +20,9 @@ pub fn tile(kind: Tile) -> Sprite {
     :shut_gate => Sprite { text: "[+]", style: ink(16, 179) }
     :open_gate => Sprite { text: "[ ]", style: ink(179, earth) }
     :supper => Sprite { text: "\\_/", style: ink(160, 231) }
+    :goat_pen => Sprite { text: " gt", style: ink(222, earth) }
+    :goose_pen => Sprite { text: " gs", style: ink(153, 60) }
+    :pig_pen => Sprite { text: " pg", style: ink(218, 95) }
   }
 }
 

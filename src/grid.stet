@@ -25,6 +25,17 @@ pub fn Spot.step(self, direction: Direction) -> Spot? {
 // Counts steps along rows and columns, whatever is in the way.
 pub fn Spot.distance(self, other: Spot) -> Int { (@x - other.x).abs() + (@y - other.y).abs() }
 
+// Returns the directions that lead nearer to `goal`, beginning with the one that has further to go.
+// In a tie, left or right comes first.
+pub fn Spot.directions_to(self, goal: Spot) -> List<Direction> {
+  (across, down) = (goal.x - @x, goal.y - @y)
+  sideways: List<Direction> = if across < 0 { [:left] } else if across > 0 { [:right] } else { [] }
+  upright: List<Direction> = if down < 0 { [:up] } else if down > 0 { [:down] } else { [] }
+  if across.abs() >= down.abs() { sideways + upright } else { upright + sideways }
+}
+
+expect Spot { x: 3, y: 4 }.directions_to(Spot { x: 5, y: 1 }) == [:up, :right]
+expect Spot { x: 3, y: 4 }.directions_to(Spot { x: 2, y: 5 }) == [:left, :down]
 expect Spot { x: 3, y: 4 }.step(:up) == Spot { x: 3, y: 3 }
 expect Spot { x: 0, y: 4 }.step(:left) is none
 expect Spot { x: 3, y: 4 }.distance(Spot { x: 5, y: 1 }) == 5

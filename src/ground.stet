@@ -9,21 +9,31 @@ pub table Tile | symbol: Char {
   shut_gate    | '+'
   open_gate    | '/'
   supper       | 'S'
+  goat_pen     | 'g'
+  goose_pen    | 'v'
+  pig_pen      | 'p'
 }
 
 pub fn Tile.from_symbol(symbol: Char) -> Tile? {
   Tile.all.first_where(tile => tile.symbol == symbol)
 }
 
-pub table Tile.lets_cook_in(self) -> Bool {
-  :grass or :open_gate            => true
-  :fence or :shut_gate or :supper => false
+pub table pen_of(kind: Kind) -> Tile {
+  :goat  => :goat_pen
+  :goose => :goose_pen
+  :pig   => :pig_pen
 }
 
-pub table Tile.lets_in(self, kind: Kind) -> Bool {
-  :grass or :open_gate            | _ => true
-  :fence or :shut_gate or :supper | _ => false
+// Whether anyone at all can stand here.
+pub table Tile.is_open(self) -> Bool {
+  :grass or :open_gate                => true
+  :goat_pen or :goose_pen or :pig_pen => true
+  :fence or :shut_gate or :supper     => false
 }
+
+pub fn Tile.lets_cook_in(self) -> Bool { @is_open() }
+
+pub fn Tile.lets_in(self, _kind: Kind) -> Bool { @is_open() }
 
 pub type Ground { rows: [[Tile; grid.width]; grid.height] }
 

@@ -14,10 +14,11 @@ pub table move_for(letter: Char) -> Move? {
   else => none
 }
 
-// Returns the yard after a move for each letter.
+// Returns the yard after a move for each letter, with each played out to its end.
 pub fn after(take yard: Yard, letters: Str) -> Yard {
   for letter in letters.chars {
     yard.play(move_for(letter) else panic("no move is {letter}"))
+    yard.settle()
   }
 
   yard

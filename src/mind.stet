@@ -31,6 +31,9 @@ pub fn Mind.follows(self, sound: Sound) -> Bool {
   @trust(sound) > 0 and @trusts.all(trust => trust <= @trust(sound))
 }
 
+// Whether it has just heard a sound that it follows.
+pub fn Mind.is_called(self) -> Bool { @heard is some(sound) and @follows(sound) }
+
 // Takes in one move of the cook's. That settles the sound before it, by whether food came, and the
 // move may be a new sound itself.
 pub fn Mind.learn(edit self, got_food: Bool, hears: Sound?) {

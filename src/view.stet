@@ -17,6 +17,7 @@ table explain(refusal: Refusal) -> Str {
   :in_the_way      => "You can't walk there."
   :no_gate_to_shut => "There's no open gate beside you with nobody in it."
   :no_feed         => "The feed is all gone."
+  :not_her_turn    => "This yard is over."
 }
 
 // This runs again after every key or timer, so it changes the state only inside a handler.

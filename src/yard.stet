@@ -1,19 +1,30 @@
 // One yard in play, and what the cook's moves do to it.
+part rush
+
 import ./animal { Animal }
 import ./grid { Direction, Spot }
-import ./ground { Ground }
+import ./ground { Ground, pen_of }
 import ./mind { Sound }
 
 pub type Move = walk(Direction) | shut_gates | call(Sound) | feed
 
 // Why a move wasn't made. A refused move changes nothing.
-pub type Refusal = in_the_way | no_gate_to_shut | no_feed
+pub type Refusal = in_the_way | no_gate_to_shut | no_feed | not_her_turn
+
+pub type Phase =
+  | ready  // The cook can move.
+  | rushing
+  | won
+  | lost(Mishap)
+
+pub type Mishap = supper_ruined
 
 pub type Yard {
   pub readonly ground: Ground,
   pub readonly cook: Spot,  // She can squeeze in beside an animal, so it may share her spot.
   pub readonly animals: List<Animal>,
   pub readonly scoops: Size,
+  pub readonly phase: Phase = :ready,
 }
 
 pub fn Yard.new(ground: Ground, cook: Spot, take animals: List<Animal>, scoops: Size) -> Yard {
@@ -36,7 +47,13 @@ pub fn Yard.can_reach_feed(self, animal: Animal) -> Bool {
 
 fn Yard.is_taken(self, spot: Spot) -> Bool { @animals.any(animal => animal.at == spot) }
 
+pub fn Yard.is_penned(self, animal: Animal) -> Bool { @ground.at(animal.at) == pen_of(animal.kind) }
+
+pub fn Yard.is_in_motion(self) -> Bool { @phase is :rushing }
+
+// Makes one move of the cook's. What it sets in motion then plays out a `beat` at a time.
 pub fn Yard.play(edit self, move: Move) {
+  if @phase is not :ready { fail Refusal.not_her_turn }
   match move {
     :walk(direction) => @walk(direction)
     :shut_gates => @shut_gates()
@@ -45,6 +62,26 @@ pub fn Yard.play(edit self, move: Move) {
   }
 
   @animals = @animals.map(animal => @having_noticed(animal, move))
+  @phase = if move is :call(_) { :rushing } else { @phase_at_rest() }
+}
+
+// Moves whoever is running by one step.
+pub fn Yard.beat(edit self) {
+  if @phase is not :rushing { return }
+  has_changed = @rush()
+  if @animals.any(animal => @ground.at(animal.at) is :supper) {
+    @phase = :lost(:supper_ruined)
+  } else if not has_changed {
+    @phase = @phase_at_rest()
+  }
+}
+
+pub fn Yard.settle(edit self) {
+  while @is_in_motion() { @beat() }
+}
+
+fn Yard.phase_at_rest(self) -> Phase {
+  if not @animals.is_empty() and @animals.all(animal => @is_penned(animal)) { :won } else { :ready }
 }
 
 // Returns the animal once it has taken in the cook's move.

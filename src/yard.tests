@@ -15,6 +15,31 @@ fn Yard.trusts(self, sound: Sound) -> List<Int> {
   @animals.map(animal => Int(animal.mind.trust(sound)))
 }
 
+// Draws the yard as a plan would, for as far as `shape` goes.
+fn Yard.drawn_like(self, shape: Str) -> Text {
+  var lines = List<Text>()
+  for y, row in shape.lines() {
+    var line = ""
+    for x in 0..row.size {
+      spot = Spot { x, y }
+      if @animals.find_where(animal => animal.at == spot) is some(index) {
+        line.add_int(index + 1)
+      } else {
+        line.push_char(if spot == @cook { '@' } else { @ground.at(spot).symbol })
+      }
+    }
+
+    lines.push(line)
+  }
+
+  lines.join("\n")
+}
+
+// Returns the map after these moves, where every animal is of this kind and trusts the gong.
+fn map_after(kind: Kind, map: Str, letters: Str) -> Text {
+  after(yard_of(kind, Mind(gong: 5), map), letters).drawn_like(map)
+}
+
 test "the cook walks on grass, and not through a fence, the supper or the edge" {
   yard = empty_yard("@.#\n.S.")
   expect after(yard, "R").cook == Spot { x: 1, y: 0 }
@@ -33,9 +58,8 @@ test "she can only shut an open gate that's beside her" {
 }
 
 test "a gate can't be shut on an animal" {
-  var yard = yard_of(:goat, Mind(), "@/1")
-  yard.animals[0].at = Spot { x: 1, y: 0 }
-  expect after(yard, "s") fails :no_gate_to_shut
+  yard = yard_of(:goat, Mind(gong: 1), "@/1")
+  expect after(yard, "gs") fails :no_gate_to_shut
 }
 
 test "each sound is heard as far as its earshot, even through a fence" {
@@ -60,4 +84,41 @@ test "an animal that didn't hear a sound doesn't lose trust in it" {
 
 test "the feed runs out" {
   expect after(yard_of(:goat, Mind(), "@1"), "fff") fails :no_feed
+}
+
+test "animals run to the sound that they trust most, and to no other" {
+  map = "@..12"
+  yard = yard_of(:pig, Mind(gong: 2, whistle: 3), map)
+  expect after(yard, "w").drawn_like(map) == "@12.."
+  expect after(yard, each("g", "p")).drawn_like(map) == map
+}
+
+test "a favorite that fades gives way to the next" {
+  yard = yard_of(:pig, Mind(gong: 1, whistle: 2), "@#..1")
+  expect after(yard, "wwg").animals[0].mind.is_called()
+  expect not after(yard, "www").animals[0].mind.is_called()
+}
+
+expect map_after(:goat, "@........12", "g") == "@1........2"
+expect map_after(:goat, "@...\n....\n...1", "g") == "@...\n1...\n...."
+expect map_after(:goat, "@.#1\n....", "g") == "@.#1\n...."
+expect map_after(:goat, "..#1\n@...", "g") == "..#.\n@1.."
+
+test "a shut gate stops a rush, and an open one doesn't" {
+  kind = each(Kind.all)
+  expect map_after(kind, "@.+.123", "g") == "@.+123."
+  expect map_after(kind, "@./.123", "g") == "@123..."
+}
+
+test "the cook can squeeze past an animal" { expect map_after(:pig, "@1.", "RR") == ".1@" }
+
+test "an animal that runs into the supper ruins it, and the yard is over" {
+  yard = after(yard_of(:goat, Mind(gong: 1), "@gS1"), "g")
+  expect yard.phase == :lost(:supper_ruined)
+  expect after(yard, "R") fails :not_her_turn
+}
+
+test "the yard is won when every animal stops in its own pen" {
+  expect after(yard_of(:goat, Mind(gong: 1), "@gg12"), "g").phase == :won
+  expect after(yard_of(:goat, Mind(gong: 1), each("@g.12", "@gp12", "@.gg12")), "g").phase == :ready
 }

@@ -1,0 +1,36 @@
+// How animals run to a sound. They don't look for a way round: every step brings them nearer to
+// the cook, so every rush ends.
+part of yard
+
+// Gives each called animal one step, and returns whether anything happened. The nearest go first,
+// so that a column of them keeps together.
+fn Yard.rush(edit self) -> Bool {
+  start = copy @animals
+  order =
+    List.filled_by(start.size, index => index).sorted_by(index => start[index].at.distance(@cook))
+  var has_moved = false
+  for index in order {
+    animal = start[index]
+    if not animal.mind.is_called() { continue }
+    ahead = @next_step(animal) else continue
+    @animals[index].at = ahead
+    has_moved = true
+  }
+
+  has_moved
+}
+
+// An animal closes the longer of its two gaps to the cook, or else the other.
+fn Yard.next_step(self, animal: Animal) -> Spot? {
+  for direction in animal.at.directions_to(@cook) {
+    ahead = animal.at.step(direction) else panic("a step toward the cook stays in the yard")
+    if @can_run_onto(animal, ahead) { return ahead }
+  }
+
+  none
+}
+
+fn Yard.can_run_onto(self, animal: Animal, spot: Spot) -> Bool {
+  if spot == @cook or @is_taken(spot) { return false }
+  @ground.at(spot).lets_in(animal.kind) or @ground.at(spot) is :supper
+}
