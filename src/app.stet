@@ -1,4 +1,5 @@
 // The game around the yard. It knows nothing about the screen.
+import ./mind { Mind }
 import ./plan { Plan }
 import ./yard { Move, Refusal, Yard }
 
@@ -7,13 +8,15 @@ const first_yard = Plan {
     ###############
     #.............#
     #.........#####
-    #....SS...#...#
-    #..@.SS...+...#
-    #....SS...#...#
+    #.1..SS...#ppp#
+    #..@.SS...+ppp#
+    #.2..SS...#ppp#
     #.........#####
     #.............#
     ###############
     """,
+  animals: [(:pig, Mind(whistle: 2)), (:pig, Mind(whistle: 2))],
+  scoops: 1,
 }
 
 pub type App {
@@ -25,7 +28,12 @@ pub fn App.new() -> App {
   App { yard: first_yard.build() catch _ { panic("the yard's plan is valid") } }
 }
 
+pub fn App.beat(edit self) { @yard.beat() }
+
+// A move that's made during a rush skips to the end of it, so typing speed never changes the
+// result.
 pub fn App.play(edit self, move: Move) {
+  @yard.settle()
   @refusal = none
   @yard.play(move) catch refusal { @refusal = refusal }
 }

@@ -1,11 +1,12 @@
 // How everything in a yard looks. Each thing has its own characters, so color is never needed.
 import extra/tui { Color, Style }
+import ./animal { Kind }
 import ./ground { Tile }
 
 // A spot is this many columns wide.
 pub const spot_width = 3
 
-pub data Sprite { text: Str, style: Style }
+pub data Sprite { text: Text, style: Style }
 
 // The numbers are from the terminal's palette of 256 colors.
 fn ink(color: u8, on: u8) -> Style { Style { color: :numbered(color), background: :numbered(on) } }
@@ -28,4 +29,28 @@ pub fn tile(kind: Tile) -> Sprite {
 
 pub fn cook() -> Sprite {
   Sprite { text: " @ ", style: Style { ..ink(231, 27), bold: true } }
+}
+
+table initials(kind: Kind) -> Str {
+  :goat  => "Gt"
+  :goose => "Gs"
+  :pig   => "Pg"
+}
+
+// What an animal is called, in the yard, the ledger and the news.
+pub fn tag(kind: Kind, index: Size) -> Text { "{initials(kind)}{index + 1}" }
+
+pub table coat(kind: Kind) -> Style {
+  :goat  => ink(16, 222)
+  :goose => ink(16, 195)
+  :pig   => ink(16, 218)
+}
+
+pub fn animal(kind: Kind, index: Size) -> Sprite {
+  Sprite { text: tag(kind, index), style: coat(kind) }
+}
+
+// The cook, where she has squeezed in beside an animal.
+pub fn cook_beside(kind: Kind, index: Size) -> Sprite {
+  Sprite { text: "@{tag(kind, index).last_bytes(2)}", style: cook().style }
 }

@@ -15,6 +15,15 @@ pub fn show(yard: Yard) {
     }
 
     draw(edit frame, yard.cook, art.cook())
+    for index, animal in yard.animals {
+      sprite = if animal.at == yard.cook {
+        art.cook_beside(animal.kind, index)
+      } else {
+        art.animal(animal.kind, index)
+      }
+
+      draw(edit frame, animal.at, sprite)
+    }
   })
 }
 

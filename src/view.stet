@@ -3,7 +3,10 @@ import extra/term_ui as ui
 import extra/tui { Key, Style }
 import ./app { App }
 import ./board
+import ./ledger
 import ./yard { Move, Refusal }
+
+const beat_time = 90ms
 
 const move_keys: List<(Key, Move)> = [
   (:up, :walk(:up)),
@@ -11,6 +14,10 @@ const move_keys: List<(Key, Move)> = [
   (:left, :walk(:left)),
   (:right, :walk(:right)),
   (:char('s'), :shut_gates),
+  (:char('g'), :call(:gong)),
+  (:char('w'), :call(:whistle)),
+  (:char('p'), :call(:pail)),
+  (:char('f'), :feed),
 ]
 
 table explain(refusal: Refusal) -> Str {
@@ -22,15 +29,20 @@ table explain(refusal: Refusal) -> Str {
 
 // This runs again after every key or timer, so it changes the state only inside a handler.
 pub fn show(edit app: App) {
-  ui.label("The Dinner Gong", style: Style { bold: true })
-  board.show(app.yard)
+  ui.label("The Dinner Gong    Feed: {app.yard.scoops}", style: Style { bold: true })
+  ui.row(gap: 2, () => {
+    board.show(app.yard)
+    ledger.show(app.yard)
+  })
+
   if app.refusal is some(refusal) { ui.text(explain(refusal)) }
   ui.spacer()
-  ui.label("arrows walk  s shut gate  q quit")
+  ui.label("arrows walk  g gong  w whistle  p pail  f feed  s shut gate  q quit")
 
   for (key, move) in move_keys {
     if ui.is_pressed(key) { app.play(move) }
   }
 
+  if app.yard.is_in_motion() and ui.every("beat", beat_time) { app.beat() }
   if ui.is_pressed(:char('q')) { ui.quit() }
 }
