@@ -1,39 +1,66 @@
-// The game around the yard. It knows nothing about the screen.
-import ./mind { Mind }
-import ./plan { Plan }
+// The game around the yards: choosing one, taking moves back and keeping score. It knows nothing
+// about the screen.
+import ./levels { Level, LevelIndex, levels }
 import ./yard { Move, Refusal, Yard }
 
-const first_yard = Plan {
-  map: """
-    ###############
-    #.............#
-    #.........#####
-    #.1..SS...#ppp#
-    #..@.SS...+ppp#
-    #.2..SS...#ppp#
-    #.........#####
-    #.............#
-    ###############
-    """,
-  animals: [(:pig, Mind(whistle: 2)), (:pig, Mind(whistle: 2))],
-  scoops: 1,
-}
-
 pub type App {
+  pub readonly level_index: LevelIndex = 0,
   pub readonly yard: Yard,
   pub readonly refusal: Refusal? = none,  // why the latest move wasn't made
+  past: List<Frozen<Yard>> = [],          // the yard before each move or restart
+  fewest_noises: Map<LevelIndex, Size> = Map(),
 }
 
-pub fn App.new() -> App {
-  App { yard: first_yard.build() catch _ { panic("the yard's plan is valid") } }
+pub fn App.new() -> App { App { yard: levels[0].start() } }
+
+pub fn App.level(self) -> Level { levels[@level_index] }
+
+// Returns the fewest noises that this yard has been won with, or none if it hasn't been won.
+pub fn App.best(self, index: LevelIndex) -> Size? { @fewest_noises.get(index) }
+
+// Choosing the yard that's in play carries on with it.
+pub fn App.enter(edit self, index: LevelIndex) {
+  @finish_motion()
+  if index == @level_index and @yard.phase is not :won { return }
+  self = App { level_index: index, yard: levels[index].start(), fewest_noises: @fewest_noises }
 }
 
-pub fn App.beat(edit self) { @yard.beat() }
+pub fn App.beat(edit self) {
+  @yard.beat()
+  if @yard.phase is :won {
+    edit best = @fewest_noises.get_or_insert(@level_index, @yard.noises)
+    best = min(best, @yard.noises)
+  }
+}
+
+pub fn App.finish_motion(edit self) {
+  while @yard.is_in_motion() { @beat() }
+}
 
 // A move that's made during a rush skips to the end of it, so typing speed never changes the
 // result.
 pub fn App.play(edit self, move: Move) {
-  @yard.settle()
+  @finish_motion()
+  before = Frozen.of(@yard)
+  @yard.play(move) catch refusal {
+    @refusal = refusal
+    return
+  }
+
   @refusal = none
-  @yard.play(move) catch refusal { @refusal = refusal }
+  @past.push(before)
+}
+
+pub fn App.undo(edit self) {
+  @finish_motion()
+  @refusal = none
+  if @past.pop() is some(before) { @yard = before }
+}
+
+// This can be undone, like a move.
+pub fn App.restart(edit self) {
+  @finish_motion()
+  @refusal = none
+  start = @level().start()
+  if @yard != start { @past.push(Frozen.of(replace(edit @yard, start))) }
 }

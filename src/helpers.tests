@@ -1,6 +1,14 @@
 // Short ways to write moves in tests.
 import ./yard { Move, Yard }
 
+// A way to win each level in par.
+pub const solutions: List<Text> = [
+  "RRgfRRgRRRRRRRRg",                        // First Day
+  "UUUwgfRRRRRgDDDRRRRDRg",                  // Mind the Supper
+  "DLLLgfUUgDRRRRRRRgfULLUULgRDDLLLLUUULg",  // Two Tongues
+  "RgRRRRURgDLLLLLwLLLLLLDLg",               // Old Habits
+]
+
 pub table move_for(letter: Char) -> Move? {
   'U'  => :walk(:up)
   'D'  => :walk(:down)

@@ -16,7 +16,7 @@ test "q quits, and the terminal is put back" {
   Stdin.after(1s, "s")
   Stdin.after(2s, "q")
   expect main() == 0 and Terminal.mode is :normal
-  expect Stdout.out.contains("The Dinner Gong")
+  expect Stdout.out.contains("First Day")
 }
 
 test "Ctrl-C isn't a success" {

@@ -3,7 +3,9 @@
 type Player { app: App, session: ui.Session }
 
 fn Player.new(size: (Int, Int) = (80, 24)) -> Player {
-  Player { app: App.new(), session: ui.Session.new(size) }
+  var app = App.new()
+  app.enter(1)
+  Player { app, session: ui.Session.new(size) }
 }
 
 fn Player.screen(edit self) -> Text {

@@ -24,6 +24,7 @@ pub type Yard {
   pub readonly cook: Spot,  // She can squeeze in beside an animal, so it may share her spot.
   pub readonly animals: List<Animal>,
   pub readonly scoops: Size,
+  pub readonly noises: Size = 0,
   pub readonly phase: Phase = :ready,
 }
 
@@ -58,7 +59,7 @@ pub fn Yard.play(edit self, move: Move) {
     :walk(direction) => @walk(direction)
     :shut_gates => @shut_gates()
     :feed => @scoops = Size.of(@scoops - 1) else fail Refusal.no_feed
-    :call(_) => {}
+    :call(_) => @noises += 1
   }
 
   @animals = @animals.map(animal => @having_noticed(animal, move))

@@ -29,7 +29,7 @@ fn main() {
   :started(child) = exec.start(program, options) else panic("it didn't start")
   terminal = Exec.stream(child, :input) else panic("it has no terminal")
   var screen = tui.Pane.new(80, 24, 0)
-  wait_for(terminal, edit screen, "The Dinner Gong")
+  wait_for(terminal, edit screen, "First Day")
   terminal.add("s".bytes)
   wait_for(terminal, edit screen, "no open gate")
   terminal.add("q".bytes)

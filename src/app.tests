@@ -1,0 +1,57 @@
+import ./helpers { move_for, solutions }
+
+fn App.play_all(edit self, letters: Str) {
+  for letter in letters.chars { @play(move_for(letter) else panic("no move is {letter}")) }
+  @finish_motion()
+}
+
+test "undo retraces every move" (index: LevelIndex, moves: List<Move>) {
+  var app = App.new(), trail = List<Yard>()
+  app.enter(index)
+  for move in moves {
+    app.finish_motion()
+    before = copy app.yard
+    app.play(move)
+    if app.refusal is none { trail.push(before) } else { expect app.yard == before }
+  }
+
+  for before in reverse trail {
+    app.undo()
+    expect app.yard == before
+  }
+
+  app.undo()
+  expect app.yard == levels[index].start()
+}
+
+test "a restart can be undone" {
+  var app = App.new()
+  app.play_all("RRgf")
+  before = copy app.yard
+  app.restart()
+  app.restart()
+  expect app.yard == levels[0].start()
+  app.undo()
+  expect app.yard == before
+}
+
+test "the best win of each yard is kept" {
+  var app = App.new()
+  app.play_all("p" + solutions[0])
+  expect app.best(0) == 4 and app.best(1) is none
+  for letters in [solutions[0], "pp" + solutions[0]] {
+    app.enter(0)
+    app.play_all(letters)
+    expect app.yard.phase == :won and app.best(0) == 3
+  }
+}
+
+test "choosing the yard in play keeps its moves, and choosing another drops them" {
+  var app = App.new()
+  app.play_all("R")
+  app.enter(0)
+  expect app.yard.cook.x == 2
+  app.enter(1)
+  app.undo()
+  expect app.yard == levels[1].start()
+}

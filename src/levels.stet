@@ -1,0 +1,136 @@
+// The ranch's yards, in the order that teaches the game.
+import ./mind { Mind }
+import ./plan { Plan }
+import ./yard { Yard }
+
+pub data Level {
+  title: Text,
+  brief: Text,  // The line breaks in a brief or a hint are ignored.
+  hint: Text,
+  par: Size,  // the fewest noises that it's known to take
+  plan: Plan,
+}
+
+pub fn Level.start(self) -> Yard {
+  @plan.build() catch _ { panic("every level's plan is valid") }
+}
+
+pub type LevelIndex = Int where 0 <= it < levels.size
+
+pub const levels: List<Level> = [
+  Level {
+    title: "First Day",
+    brief: """
+      These goats have never heard a dinner gong. Stand near both, make a noise, and feed them
+      with your very next move. From then on they'll run to that noise. Call them into their pen.
+      """,
+    hint: """
+      Get a * beside both goats in the ledger, and press g and then f. They run straight at you
+      and stop when they're blocked, so line them up with the gap before you call from the back of
+      the pen.
+      """,
+    par: 3,
+    plan: Plan {
+      map: """
+        ###############
+        #.........#...#
+        #..1......#####
+        #.........#ggg#
+        #@..2......ggg#
+        #.........#ggg#
+        #.........#####
+        #.........#...#
+        ###############
+        """,
+      animals: [(:goat, Mind()), (:goat, Mind())],
+      scoops: 2,
+    },
+  },
+  Level {
+    title: "Mind the Supper",
+    brief: """
+      The hands have laid their supper in the yard, and a running pig goes round nothing. Each
+      call that brings no food costs some trust, and there's only one scoop. Walk into a gate to
+      open it.
+      """,
+    hint: """
+      An animal closes its longer gap to you first, so lead them along the top fence. Feed them
+      when they've just come running.
+      """,
+    par: 4,
+    plan: Plan {
+      map: """
+        ###############
+        #.............#
+        #.........#####
+        #.1..SS...#ppp#
+        #..@.SS...+ppp#
+        #.2..SS...#ppp#
+        #.........#####
+        #.............#
+        ###############
+        """,
+      animals: [(:pig, Mind(whistle: 2)), (:pig, Mind(whistle: 2))],
+      scoops: 1,
+    },
+  },
+  Level {
+    title: "Two Tongues",
+    brief: """
+      A pen doesn't hold an animal that's called. If goats and geese learn the same noise, they'll
+      both come to it. The gong carries 9 steps, the whistle 5 and the pail 3.
+      """,
+    hint: """
+      Teach the goats one noise and the geese another. An animal that hears a noise but can't
+      reach the feed gains no trust in it.
+      """,
+    par: 5,
+    plan: Plan {
+      map: """
+        ###############
+        #..#ggg#vvv#..#
+        #..#ggg#vvv#..#
+        #..##.###.##..#
+        #.............#
+        #......@......#
+        #.3.........1.#
+        #..4...S...2..#
+        ###############
+        """,
+      animals: [(:goat, Mind()), (:goat, Mind()), (:goose, Mind()), (:goose, Mind())],
+      scoops: 3,
+    },
+  },
+  Level {
+    title: "Old Habits",
+    brief: """
+      The last cook rang the gong for everything, and left you no feed at all. You can't teach
+      these animals anything new, but they can still forget.
+      """,
+    hint: """
+      Wear out the gong until the pigs like the whistle better. The goats will still come to the
+      gong.
+      """,
+    par: 4,
+    plan: Plan {
+      map: """
+        ###############
+        #.............#
+        ####.......####
+        #pp#..1.3..#gg#
+        #pp....@....gg#
+        #pp#..4.2..#gg#
+        ####.......####
+        #S...........S#
+        ###############
+        """,
+      animals: [
+        (:goat, Mind(gong: 6)),
+        (:goat, Mind(gong: 6)),
+        (:pig, Mind(gong: 5, whistle: 3)),
+        (:pig, Mind(gong: 5, whistle: 3)),
+      ],
+      scoops: 0,
+    },
+  },
+]
