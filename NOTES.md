@@ -20,3 +20,4 @@
 - A refused move, such as walking into a fence, isn't a move, so feed still counts after it.
 - When an animal's two gaps to the cook are equal, it tries left or right first. The nearest animal steps first, and in a tie the one with the lower number.
 - A pen doesn't hold an animal. It still comes when it's called, unless a gate or a fence stops it.
+- A herd is a group whose members touch at a side or a corner, directly or through each other. Kinds can mix. At a hedge, only animals who answered the call count.

@@ -2,10 +2,11 @@
 import ./grid { Spot }
 import ./mind { Mind }
 
-pub table Kind | plural: Str {
-  goat         | "goats"
-  goose        | "geese"
-  pig          | "pigs"
+// `heft` is how much it counts for in a herd.
+pub table Kind | heft: Int {
+  goat         | 1
+  goose        | 1
+  pig          | 2
 }
 
 pub data Animal { kind: Kind, at: Spot, mind: Mind }

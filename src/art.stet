@@ -24,6 +24,9 @@ pub fn tile(kind: Tile) -> Sprite {
     :goat_pen => Sprite { text: " gt", style: ink(222, earth) }
     :goose_pen => Sprite { text: " gs", style: ink(153, 60) }
     :pig_pen => Sprite { text: " pg", style: ink(218, 95) }
+    :hedge => Sprite { text: "%%%", style: ink(22, 70) }
+    :flat_hedge => Sprite { text: ",.,", style: ink(70, turf) }
+    :stile => Sprite { text: "=H=", style: ink(230, 94) }
   }
 }
 

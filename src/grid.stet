@@ -25,6 +25,10 @@ pub fn Spot.step(self, direction: Direction) -> Spot? {
 // Counts steps along rows and columns, whatever is in the way.
 pub fn Spot.distance(self, other: Spot) -> Int { (@x - other.x).abs() + (@y - other.y).abs() }
 
+pub fn Spot.touches(self, other: Spot) -> Bool {
+  (@x - other.x).abs() <= 1 and (@y - other.y).abs() <= 1
+}
+
 // Returns the directions that lead nearer to `goal`, beginning with the one that has further to go.
 // In a tie, left or right comes first.
 pub fn Spot.directions_to(self, goal: Spot) -> List<Direction> {

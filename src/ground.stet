@@ -12,6 +12,9 @@ pub table Tile | symbol: Char {
   goat_pen     | 'g'
   goose_pen    | 'v'
   pig_pen      | 'p'
+  hedge        | '%'
+  flat_hedge   | ','
+  stile        | 's'
 }
 
 pub fn Tile.from_symbol(symbol: Char) -> Tile? {
@@ -26,12 +29,13 @@ pub table pen_of(kind: Kind) -> Tile {
 
 // Whether anyone at all can stand here.
 pub table Tile.is_open(self) -> Bool {
-  :grass or :open_gate                => true
-  :goat_pen or :goose_pen or :pig_pen => true
-  :fence or :shut_gate or :supper     => false
+  :grass or :open_gate or :flat_hedge       => true
+  :goat_pen or :goose_pen or :pig_pen       => true
+  :fence or :shut_gate or :supper or :hedge => false
+  :stile                                    => false
 }
 
-pub fn Tile.lets_cook_in(self) -> Bool { @is_open() }
+pub fn Tile.lets_cook_in(self) -> Bool { @is_open() or self is :stile }
 
 pub fn Tile.lets_in(self, _kind: Kind) -> Bool { @is_open() }
 

@@ -7,6 +7,7 @@ pub const solutions: List<Text> = [
   "UUUwgfRRRRRgDDDRRRRDRg",                  // Mind the Supper
   "DLLLgfUUgDRRRRRRRgfULLUULgRDDLLLLUUULg",  // Two Tongues
   "RgRRRRURgDLLLLLwLLLLLLDLg",               // Old Habits
+  "DDLLLwgfDRRRRRRUgUURRRURg",               // Through the Hedge
 ]
 
 pub table move_for(letter: Char) -> Move? {

@@ -133,4 +133,31 @@ pub const levels: List<Level> = [
       scoops: 0,
     },
   },
+  Level {
+    title: "Through the Hedge",
+    brief: """
+      Three animals who run together, touching, are a herd, and a herd can flatten a hedge. Only
+      two of these goats know the whistle. You can climb the stile, but they can't.
+      """,
+    hint: """
+      Whistle the two over to the stray, and give all three the same lesson. Then call from beyond
+      the hedge, well away from the supper.
+      """,
+    par: 4,
+    plan: Plan {
+      map: """
+        ###############
+        #......%......#
+        #.1....%..#####
+        #......%..#ggg#
+        #..2.@.%...ggg#
+        #......%..#ggg#
+        #......%..#####
+        #3.....s...S..#
+        ###############
+        """,
+      animals: [(:goat, Mind(whistle: 2)), (:goat, Mind(whistle: 2)), (:goat, Mind())],
+      scoops: 2,
+    },
+  },
 ]

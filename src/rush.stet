@@ -13,6 +13,11 @@ fn Yard.rush(edit self) -> Bool {
     animal = start[index]
     if not animal.mind.is_called() { continue }
     ahead = @next_step(animal) else continue
+    if @ground.at(ahead) is :hedge {
+      @ground.put(ahead, :flat_hedge)
+      @feats.push_unique(:flattened_hedge)
+    }
+
     @animals[index].at = ahead
     has_moved = true
   }
@@ -32,5 +37,14 @@ fn Yard.next_step(self, animal: Animal) -> Spot? {
 
 fn Yard.can_run_onto(self, animal: Animal, spot: Spot) -> Bool {
   if spot == @cook or @is_taken(spot) { return false }
-  @ground.at(spot).lets_in(animal.kind) or @ground.at(spot) is :supper
+  match @ground.at(spot) {
+    :supper => true
+    :hedge => @is_stampeding(animal)
+    tile => tile.lets_in(animal.kind)
+  }
+}
+
+// Only those who answered the call count, and not bystanders.
+fn Yard.is_stampeding(self, animal: Animal) -> Bool {
+  herd.is_in_herd(animal.at, @animals.filter(other => other.mind.is_called()))
 }

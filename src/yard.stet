@@ -4,6 +4,7 @@ part rush
 import ./animal { Animal }
 import ./grid { Direction, Spot }
 import ./ground { Ground, pen_of }
+import ./herd
 import ./mind { Sound }
 
 pub type Move = walk(Direction) | shut_gates | call(Sound) | feed
@@ -19,6 +20,9 @@ pub type Phase =
 
 pub type Mishap = supper_ruined
 
+// Something that a herd did.
+pub type Feat = flattened_hedge
+
 pub type Yard {
   pub readonly ground: Ground,
   pub readonly cook: Spot,  // She can squeeze in beside an animal, so it may share her spot.
@@ -26,6 +30,7 @@ pub type Yard {
   pub readonly scoops: Size,
   pub readonly noises: Size = 0,
   pub readonly phase: Phase = :ready,
+  pub readonly feats: List<Feat> = [],  // since the latest move
 }
 
 pub fn Yard.new(ground: Ground, cook: Spot, take animals: List<Animal>, scoops: Size) -> Yard {
@@ -62,6 +67,7 @@ pub fn Yard.play(edit self, move: Move) {
     :call(_) => @noises += 1
   }
 
+  @feats = []
   @animals = @animals.map(animal => @having_noticed(animal, move))
   @phase = if move is :call(_) { :rushing } else { @phase_at_rest() }
 }

@@ -122,3 +122,20 @@ test "the yard is won when every animal stops in its own pen" {
   expect after(yard_of(:goat, Mind(gong: 1), "@gg12"), "g").phase == :won
   expect after(yard_of(:goat, Mind(gong: 1), each("@g.12", "@gp12", "@.gg12")), "g").phase == :ready
 }
+
+test "it takes a herd to flatten a hedge" {
+  expect map_after(:goat, "@..%.12", "g") == "@..%12."
+  expect map_after(:goat, "@...%1.2.3", "g") == "@123,....."
+  expect map_after(:pig, "@..%1", "g") == "@..%1"
+  expect map_after(:pig, "@..%12", "g") == "@12,.."
+}
+
+test "an animal that wasn't called doesn't push" {
+  animals: List<(Kind, Mind)> = [(:pig, Mind(gong: 1)), (:pig, Mind())]
+  expect after(Plan { map: "@.%12", animals }.build(), "g").drawn_like("@.%12") == "@.%12"
+}
+
+test "the cook climbs a stile but not a hedge, and no animal follows her" {
+  expect map_after(each(Kind.all), "123@s..", "RRRg") == ".123s.@"
+  expect after(empty_yard("@%"), "R") fails :in_the_way
+}
