@@ -27,6 +27,8 @@ pub fn tile(kind: Tile) -> Sprite {
     :hedge => Sprite { text: "%%%", style: ink(22, 70) }
     :flat_hedge => Sprite { text: ",.,", style: ink(70, turf) }
     :stile => Sprite { text: "=H=", style: ink(230, 94) }
+    :pond => Sprite { text: "~~~", style: ink(117, 24) }
+    :rocks => Sprite { text: "/^\\", style: ink(252, 240) }
   }
 }
 

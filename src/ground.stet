@@ -15,6 +15,8 @@ pub table Tile | symbol: Char {
   hedge        | '%'
   flat_hedge   | ','
   stile        | 's'
+  pond         | '~'
+  rocks        | '^'
 }
 
 pub fn Tile.from_symbol(symbol: Char) -> Tile? {
@@ -32,12 +34,18 @@ pub table Tile.is_open(self) -> Bool {
   :grass or :open_gate or :flat_hedge       => true
   :goat_pen or :goose_pen or :pig_pen       => true
   :fence or :shut_gate or :supper or :hedge => false
-  :stile                                    => false
+  :stile or :pond or :rocks                 => false
 }
 
 pub fn Tile.lets_cook_in(self) -> Bool { @is_open() or self is :stile }
 
-pub fn Tile.lets_in(self, _kind: Kind) -> Bool { @is_open() }
+pub fn Tile.lets_in(self, kind: Kind) -> Bool {
+  match self {
+    :pond => kind is :goose
+    :rocks => kind is :goat
+    else => @is_open()
+  }
+}
 
 pub type Ground { rows: [[Tile; grid.width]; grid.height] }
 

@@ -3,11 +3,12 @@ import ./yard { Move, Yard }
 
 // A way to win each level in par.
 pub const solutions: List<Text> = [
-  "RRgfRRgRRRRRRRRg",                        // First Day
-  "UUUwgfRRRRRgDDDRRRRDRg",                  // Mind the Supper
-  "DLLLgfUUgDRRRRRRRgfULLUULgRDDLLLLUUULg",  // Two Tongues
-  "RgRRRRURgDLLLLLwLLLLLLDLg",               // Old Habits
-  "DDLLLwgfDRRRRRRUgUURRRURg",               // Through the Hedge
+  "RRgfRRgRRRRRRRRg",                                 // First Day
+  "UUUwgfRRRRRgDDDRRRRDRg",                           // Mind the Supper
+  "DLLLgfUUgDRRRRRRRgfULLUULgRDDLLLLUUULg",           // Two Tongues
+  "RgRRRRURgDLLLLLwLLLLLLDLg",                        // Old Habits
+  "DDLLLwgfDRRRRRRUgUURRRURg",                        // Through the Hedge
+  "RgfRRgUUULwDDDRRRRRURgDLLLLLDDDgfUUURRRRRRRgRgw",  // Wet Feet, Sure Feet
 ]
 
 pub table move_for(letter: Char) -> Move? {

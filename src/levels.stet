@@ -160,4 +160,36 @@ pub const levels: List<Level> = [
       scoops: 2,
     },
   },
+  Level {
+    title: "Wet Feet, Sure Feet",
+    brief: """
+      Geese swim and goats climb rocks, and you do neither. You can't get into these pens at all,
+      but a noise carries over any fence.
+      """,
+    hint: """
+      Get each kind into line with the way to its pen, and then call from the far end of the alley
+      between the pens.
+      """,
+    par: 8,
+    plan: Plan {
+      map: """
+        ###############
+        #....~~~..#vvv#
+        #.1..~~~~~~vvv#
+        #..3.~~~..#####
+        #@...s.s......#
+        #..4.^^^.S#####
+        #.2..^^^^^^ggg#
+        #....^^^..#ggg#
+        ###############
+        """,
+      animals: [
+        (:goat, Mind()),
+        (:goat, Mind()),
+        (:goose, Mind(whistle: 2)),
+        (:goose, Mind(whistle: 2)),
+      ],
+      scoops: 3,
+    },
+  },
 ]

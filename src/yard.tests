@@ -139,3 +139,16 @@ test "the cook climbs a stile but not a hedge, and no animal follows her" {
   expect map_after(each(Kind.all), "123@s..", "RRRg") == ".123s.@"
   expect after(empty_yard("@%"), "R") fails :in_the_way
 }
+
+test "only geese swim, and only goats climb rocks" {
+  kind = each(Kind.all)
+  expect map_after(kind, "@.~1", "g") == if kind is :goose { "@1~." } else { "@.~1" }
+  expect map_after(kind, "@.^1", "g") == if kind is :goat { "@1^." } else { "@.^1" }
+  expect after(empty_yard(each("@~", "@^")), "R") fails :in_the_way
+}
+
+test "only a goose gets feed from across a pond" {
+  kind = each(Kind.all)
+  expect after(yard_of(kind, Mind(), "@~1"), "gf").trusts(:gong)
+    == [if kind is :goose { 3 } else { 0 }]
+}
