@@ -21,3 +21,4 @@
 - When an animal's two gaps to the cook are equal, it tries left or right first. The nearest animal steps first, and in a tie the one with the lower number.
 - A pen doesn't hold an animal. It still comes when it's called, unless a gate or a fence stops it.
 - A herd is a group whose members touch at a side or a corner, directly or through each other. Kinds can mix. At a hedge, only animals who answered the call count.
+- A treadmill turns when a called animal is on it and in a herd of called animals. Every mill gate then stays up for good.

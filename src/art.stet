@@ -29,6 +29,9 @@ pub fn tile(kind: Tile) -> Sprite {
     :stile => Sprite { text: "=H=", style: ink(230, 94) }
     :pond => Sprite { text: "~~~", style: ink(117, 24) }
     :rocks => Sprite { text: "/^\\", style: ink(252, 240) }
+    :treadmill => Sprite { text: "(O)", style: ink(16, 208) }
+    :mill_gate => Sprite { text: "|X|", style: ink(16, 208) }
+    :raised_gate => Sprite { text: "| |", style: ink(208, earth) }
   }
 }
 

@@ -1,4 +1,5 @@
 // What a yard is made of, and who can stand where.
+import arrays
 import ./animal { Kind }
 import ./grid { Spot }
 
@@ -17,6 +18,9 @@ pub table Tile | symbol: Char {
   stile        | 's'
   pond         | '~'
   rocks        | '^'
+  treadmill    | 'T'
+  mill_gate    | 'X'
+  raised_gate  | 'x'
 }
 
 pub fn Tile.from_symbol(symbol: Char) -> Tile? {
@@ -34,6 +38,8 @@ pub table Tile.is_open(self) -> Bool {
   :grass or :open_gate or :flat_hedge       => true
   :goat_pen or :goose_pen or :pig_pen       => true
   :fence or :shut_gate or :supper or :hedge => false
+  :treadmill or :raised_gate                => true
+  :mill_gate                                => false
   :stile or :pond or :rocks                 => false
 }
 
@@ -54,3 +60,15 @@ pub fn Ground.fenced() -> Ground { Ground { rows: [[Tile.fence; grid.width]; gri
 pub fn Ground.at(self, spot: Spot) -> Tile { @rows[spot.y][spot.x] }
 
 pub fn Ground.put(edit self, spot: Spot, tile: Tile) { @rows[spot.y][spot.x] = tile }
+
+// Returns whether there were any to raise.
+pub fn Ground.raise_mill_gates(edit self) -> Bool {
+  before = copy @rows
+  @rows = arrays.map(before, row => arrays.map(row, tile => if tile is :mill_gate {
+    Tile.raised_gate
+  } else {
+    tile
+  }))
+
+  @rows != before
+}

@@ -9,6 +9,7 @@ pub const solutions: List<Text> = [
   "RgRRRRURgDLLLLLwLLLLLLDLg",                        // Old Habits
   "DDLLLwgfDRRRRRRUgUURRRURg",                        // Through the Hedge
   "RgfRRgUUULwDDDRRRRRURgDLLLLLDDDgfUUURRRRRRRgRgw",  // Wet Feet, Sure Feet
+  "RRRRRDgfUUULLgRRgfRRRRRRgLLLDDDDRgRRg",            // The Treadmill
 ]
 
 pub table move_for(letter: Char) -> Move? {

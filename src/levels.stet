@@ -192,4 +192,31 @@ pub const levels: List<Level> = [
       scoops: 3,
     },
   },
+  Level {
+    title: "The Treadmill",
+    brief: """
+      The mill gate is too heavy for you, but a herd that runs over the treadmill will raise it. A
+      pig counts as two, so a pig and one goose are a herd.
+      """,
+    hint: """
+      Teach the pig the geese's noise, and bunch them up before you call them over the treadmill.
+      Stragglers don't count.
+      """,
+    par: 6,
+    plan: Plan {
+      map: """
+        ###############
+        #.1.....#..#vv#
+        #.......X...vv#
+        #...###.#..####
+        #.@..T..#...S.#
+        #...###.#..####
+        #.......#...pp#
+        #.2....3#..#pp#
+        ###############
+        """,
+      animals: [(:goose, Mind(gong: 2)), (:goose, Mind(gong: 2)), (:pig, Mind())],
+      scoops: 3,
+    },
+  },
 ]

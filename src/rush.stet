@@ -2,7 +2,7 @@
 // the cook, so every rush ends.
 part of yard
 
-// Gives each called animal one step, and returns whether anything happened. The nearest go first,
+// Gives each called animal one step, and returns whether any of them moved. The nearest go first,
 // so that a column of them keeps together.
 fn Yard.rush(edit self) -> Bool {
   start = copy @animals
@@ -42,6 +42,15 @@ fn Yard.can_run_onto(self, animal: Animal, spot: Spot) -> Bool {
     :hedge => @is_stampeding(animal)
     tile => tile.lets_in(animal.kind)
   }
+}
+
+// A herd with a runner on a treadmill raises every mill gate for good. Returns whether it did.
+fn Yard.turn_treadmill(edit self) -> Bool {
+  is_turning =
+    @animals.any(animal => @ground.at(animal.at) is :treadmill and @is_stampeding(animal))
+  if not is_turning or not @ground.raise_mill_gates() { return false }
+  @feats.push(:turned_treadmill)
+  true
 }
 
 // Only those who answered the call count, and not bystanders.

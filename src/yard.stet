@@ -21,7 +21,7 @@ pub type Phase =
 pub type Mishap = supper_ruined
 
 // Something that a herd did.
-pub type Feat = flattened_hedge
+pub type Feat = flattened_hedge | turned_treadmill
 
 pub type Yard {
   pub readonly ground: Ground,
@@ -75,10 +75,11 @@ pub fn Yard.play(edit self, move: Move) {
 // Moves whoever is running by one step.
 pub fn Yard.beat(edit self) {
   if @phase is not :rushing { return }
-  has_changed = @rush()
+  has_moved = @rush()
+  has_raised_gates = @turn_treadmill()
   if @animals.any(animal => @ground.at(animal.at) is :supper) {
     @phase = :lost(:supper_ruined)
-  } else if not has_changed {
+  } else if not has_moved and not has_raised_gates {
     @phase = @phase_at_rest()
   }
 }

@@ -152,3 +152,17 @@ test "only a goose gets feed from across a pond" {
   expect after(yard_of(kind, Mind(), "@~1"), "gf").trusts(:gong)
     == [if kind is :goose { 3 } else { 0 }]
 }
+
+test "a herd that runs over a treadmill raises the mill gates" {
+  expect map_after(:goat, "@...XT123X", "g") == "@123xT...x"
+  expect map_after(:goat, "@...XT12.X", "g") == "@...X12..X"
+}
+
+test "stragglers don't turn a treadmill" {
+  expect map_after(:goat, "@...T12.3X", "g") == "@123T....X"
+}
+
+test "the cook can't open a mill gate, or shut one" {
+  expect after(empty_yard("@TX"), "RR") fails :in_the_way
+  expect after(empty_yard("@x"), "s") fails :no_gate_to_shut
+}
