@@ -22,3 +22,5 @@
 - A pen doesn't hold an animal. It still comes when it's called, unless a gate or a fence stops it.
 - A herd is a group whose members touch at a side or a corner, directly or through each other. Kinds can mix. At a hedge, only animals who answered the call count.
 - A treadmill turns when a called animal is on it and in a herd of called animals. Every mill gate then stays up for good.
+- The bull charges after the rush has ended. He turns round at anything that isn't open ground, and stays put, still facing them, in front of a herd. Animals that are only standing there count toward that herd.
+- The yard is lost if the bull reaches the supper, the cook or an animal that isn't in a herd, even on the move that pens the last animal.

@@ -1,6 +1,7 @@
 // How everything in a yard looks. Each thing has its own characters, so color is never needed.
 import extra/tui { Color, Style }
 import ./animal { Kind }
+import ./grid { Direction }
 import ./ground { Tile }
 
 // A spot is this many columns wide.
@@ -61,4 +62,23 @@ pub fn animal(kind: Kind, index: Size) -> Sprite {
 // The cook, where she has squeezed in beside an animal.
 pub fn cook_beside(kind: Kind, index: Size) -> Sprite {
   Sprite { text: "@{tag(kind, index).last_bytes(2)}", style: cook().style }
+}
+
+table arrow(direction: Direction) -> Str {
+  :up    => "↑"
+  :down  => "↓"
+  :left  => "←"
+  :right => "→"
+}
+
+pub fn bull(facing: Direction) -> Sprite {
+  Sprite { text: "{arrow(facing)}B{arrow(facing)}", style: Style { ..ink(231, 160), bold: true } }
+}
+
+// A tile in the bull's lane.
+pub fn lane(kind: Tile, facing: Direction) -> Sprite {
+  Sprite {
+    text: if kind is :grass { " {arrow(facing)} " } else { tile(kind).text },
+    style: ink(203, 52),
+  }
 }

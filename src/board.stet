@@ -14,6 +14,14 @@ pub fn show(yard: Yard) {
       }
     }
 
+    if yard.bull is some(bull) {
+      for spot in yard.bull_lane() {
+        draw(edit frame, spot, art.lane(yard.ground.at(spot), bull.facing))
+      }
+
+      draw(edit frame, bull.at, art.bull(bull.facing))
+    }
+
     draw(edit frame, yard.cook, art.cook())
     for index, animal in yard.animals {
       sprite = if animal.at == yard.cook {

@@ -17,6 +17,13 @@ pub table Direction | dx: Int | dy: Int {
   right             | 1       | 0
 }
 
+pub table Direction.opposite(self) -> Direction {
+  :up    => :down
+  :down  => :up
+  :left  => :right
+  :right => :left
+}
+
 // Returns none at the yard's edge.
 pub fn Spot.step(self, direction: Direction) -> Spot? {
   Spot { x: try Column.of(@x + direction.dx), y: try Row.of(@y + direction.dy) }

@@ -3,13 +3,16 @@ import ./yard { Move, Yard }
 
 // A way to win each level in par.
 pub const solutions: List<Text> = [
-  "RRgfRRgRRRRRRRRg",                                 // First Day
-  "UUUwgfRRRRRgDDDRRRRDRg",                           // Mind the Supper
-  "DLLLgfUUgDRRRRRRRgfULLUULgRDDLLLLUUULg",           // Two Tongues
-  "RgRRRRURgDLLLLLwLLLLLLDLg",                        // Old Habits
-  "DDLLLwgfDRRRRRRUgUURRRURg",                        // Through the Hedge
-  "RgfRRgUUULwDDDRRRRRURgDLLLLLDDDgfUUURRRRRRRgRgw",  // Wet Feet, Sure Feet
-  "RRRRRDgfUUULLgRRgfRRRRRRgLLLDDDDRgRRg",            // The Treadmill
+  "RRgfRRgRRRRRRRRg",                                      // First Day
+  "UUUwgfRRRRRgDDDRRRRDRg",                                // Mind the Supper
+  "DLLLgfUUgDRRRRRRRgfULLUULgRDDLLLLUUULg",                // Two Tongues
+  "RgRRRRURgDLLLLLwLLLLLLDLg",                             // Old Habits
+  "DDLLLwgfDRRRRRRUgUURRRURg",                             // Through the Hedge
+  "RgfRRgUUULwDDDRRRRRURgDLLLLLDDDgfUUURRRRRRRgRgw",       // Wet Feet, Sure Feet
+  "RRRRRDgfUUULLgRRgfRRRRRRgLLLDDDDRgRRg",                 // The Treadmill
+  "URRgDDRRRgfRRRRRDRg",                                   // The Bull
+  "DRRRwUUUUwfDDgUULLLgfLULgDRRRDDRRRRRRwUURRURw",         // Hold That Bull
+  "LwfDgfRDDwLLLwRRRUUUUUURgDDDLLLLgwDRRRRRRRDRgRRRRDRg",  // The Whole Ranch
 ]
 
 pub table move_for(letter: Char) -> Move? {

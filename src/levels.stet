@@ -219,4 +219,96 @@ pub const levels: List<Level> = [
       scoops: 3,
     },
   },
+  Level {
+    title: "The Bull",
+    brief: """
+      The bull charges down his red lane if you step into it, or if he hears any noise. He'll
+      chase off a lone animal, but a herd stops him. The animals always run first.
+      """,
+    hint: """
+      Stand just beside his lane and call, so that the goats stop in it. Then cross below them.
+      """,
+    par: 3,
+    plan: Plan {
+      map: """
+        ###############
+        #....B....1...#
+        #.......2.....#
+        #.........3...#
+        #..........####
+        #.@........#gg#
+        #...........gg#
+        #S.........#gg#
+        ###############
+        """,
+      animals: [(:goat, Mind(gong: 2)), (:goat, Mind(gong: 2)), (:goat, Mind(gong: 2))],
+      scoops: 1,
+    },
+  },
+  Level {
+    title: "Hold That Bull",
+    brief: """
+      This bull is pointed at the supper. The geese only know the gong, which he can hear from
+      almost anywhere, so somebody will have to stand in his way.
+      """,
+    hint: """
+      Two pigs are a herd. Whistle them into the lane, and leave them there while you ring for the
+      geese.
+      """,
+    par: 7,
+    plan: Plan {
+      map: """
+        ###############
+        #vv#...B...#pp#
+        #vv.........pp#
+        ####.......####
+        #.......3.....#
+        #..@.....4..1.#
+        #............2#
+        #......S......#
+        ###############
+        """,
+      animals: [
+        (:goose, Mind(gong: 2)),
+        (:goose, Mind(gong: 2)),
+        (:pig, Mind(whistle: 2)),
+        (:pig, Mind(whistle: 2)),
+      ],
+      scoops: 2,
+    },
+  },
+  Level {
+    title: "The Whole Ranch",
+    brief: """
+      Three kinds, a hedge, a treadmill, a bull and four scoops of feed. The hands are already
+      washing up for supper. Get everybody home.
+      """,
+    hint: """
+      Goats and geese can make a herd together. Raise the mill gate before you pen anyone, and
+      remember who else can hear you.
+      """,
+    par: 9,
+    plan: Plan {
+      map: """
+        ###############
+        #vv~.1.%..B...#
+        #vv~..2%....5.#
+        ####...%.....6#
+        #.3.@..%.....S#
+        #4.....s...####
+        ####.T.%...+pp#
+        #ggX...%...#pp#
+        ###############
+        """,
+      animals: [
+        (:goat, Mind(whistle: 3)),
+        (:goat, Mind(whistle: 3)),
+        (:goose, Mind()),
+        (:goose, Mind()),
+        (:pig, Mind(gong: 3)),
+        (:pig, Mind(gong: 3)),
+      ],
+      scoops: 4,
+    },
+  },
 ]

@@ -1,16 +1,17 @@
 // Builds a yard from a drawing of it.
 import ./animal { Animal, Kind }
-import ./grid { Column, Row, Spot }
+import ./grid { Column, Direction, Row, Spot }
 import ./ground { Ground, Tile }
 import ./mind { Mind }
-import ./yard { Yard }
+import ./yard { Bull, Yard }
 
 pub data Plan {
-  // This has a tile's symbol for each spot, or else @ for the cook or an animal's number, and they
-  // start on grass. Whatever it leaves out, to the right or below, is fence.
+  // This has a tile's symbol for each spot, or else @ for the cook, B for the bull or an animal's
+  // number, and they start on grass. Whatever it leaves out, to the right or below, is fence.
   map: Text,
   animals: List<(Kind, Mind)> = [],  // numbered from 1
   scoops: Size = 0,
+  bull_faces: Direction = :down,
 }
 
 pub type BadPlan = too_large | unknown_symbol(Char) | needs_exactly_one(Char)
@@ -20,7 +21,7 @@ pub fn Plan.build(self) -> Yard {
   animal_symbols = "123456789".char_list()
   if @animals.size > animal_symbols.size { fail BadPlan.too_large }
   for (spot, symbol) in @symbols() {
-    is_standing = symbol == '@' or animal_symbols[..@animals.size].has(symbol)
+    is_standing = symbol is '@' | 'B' or animal_symbols[..@animals.size].has(symbol)
     tile = if is_standing { Tile.grass } else { Tile.from_symbol(symbol) }
     ground.put(spot, tile else fail BadPlan.unknown_symbol(symbol))
   }
@@ -30,7 +31,8 @@ pub fn Plan.build(self) -> Yard {
     animals.push(Animal { kind, mind, at: @find(animal_symbols[index]) })
   }
 
-  Yard(ground, @find('@'), animals, @scoops)
+  bull: Bull? = if @map.has('B') { Bull { at: @find('B'), facing: @bull_faces } } else { none }
+  Yard(ground, @find('@'), animals, bull, @scoops)
 }
 
 fn Plan.symbols(self) -> List<(Spot, Char)> {

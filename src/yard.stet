@@ -1,5 +1,5 @@
 // One yard in play, and what the cook's moves do to it.
-part rush
+part rush, bull
 
 import ./animal { Animal }
 import ./grid { Direction, Spot }
@@ -14,27 +14,35 @@ pub type Refusal = in_the_way | no_gate_to_shut | no_feed | not_her_turn
 
 pub type Phase =
   | ready  // The cook can move.
-  | rushing
+  | rushing(Sound)
+  | charging
   | won
   | lost(Mishap)
 
-pub type Mishap = supper_ruined
+pub type Mishap = supper_ruined | cook_tossed | animal_chased_off
 
 // Something that a herd did.
-pub type Feat = flattened_hedge | turned_treadmill
+pub type Feat = flattened_hedge | turned_treadmill | blocked_bull
 
 pub type Yard {
   pub readonly ground: Ground,
   pub readonly cook: Spot,  // She can squeeze in beside an animal, so it may share her spot.
   pub readonly animals: List<Animal>,
+  pub readonly bull: Bull?,
   pub readonly scoops: Size,
   pub readonly noises: Size = 0,
   pub readonly phase: Phase = :ready,
   pub readonly feats: List<Feat> = [],  // since the latest move
 }
 
-pub fn Yard.new(ground: Ground, cook: Spot, take animals: List<Animal>, scoops: Size) -> Yard {
-  Yard { ground, cook, animals, scoops }
+pub fn Yard.new(
+  ground: Ground,
+  cook: Spot,
+  take animals: List<Animal>,
+  bull: Bull?,
+  scoops: Size,
+) -> Yard {
+  Yard { ground, cook, animals, bull, scoops }
 }
 
 pub fn Yard.is_in_earshot(self, spot: Spot, sound: Sound) -> Bool {
@@ -51,11 +59,13 @@ pub fn Yard.can_reach_feed(self, animal: Animal) -> Bool {
   })
 }
 
-fn Yard.is_taken(self, spot: Spot) -> Bool { @animals.any(animal => animal.at == spot) }
+fn Yard.is_taken(self, spot: Spot) -> Bool {
+  @bull?.at == spot or @animals.any(animal => animal.at == spot)
+}
 
 pub fn Yard.is_penned(self, animal: Animal) -> Bool { @ground.at(animal.at) == pen_of(animal.kind) }
 
-pub fn Yard.is_in_motion(self) -> Bool { @phase is :rushing }
+pub fn Yard.is_in_motion(self) -> Bool { @phase is :rushing(_) | :charging }
 
 // Makes one move of the cook's. What it sets in motion then plays out a `beat` at a time.
 pub fn Yard.play(edit self, move: Move) {
@@ -69,23 +79,35 @@ pub fn Yard.play(edit self, move: Move) {
 
   @feats = []
   @animals = @animals.map(animal => @having_noticed(animal, move))
-  @phase = if move is :call(_) { :rushing } else { @phase_at_rest() }
+  @phase = if move is :call(sound) { :rushing(sound) } else { @phase_after(none) }
 }
 
 // Moves whoever is running by one step.
 pub fn Yard.beat(edit self) {
-  if @phase is not :rushing { return }
+  match @phase {
+    :rushing(sound) => @rush_to(sound)
+    :charging => @charge()
+    :ready | :won | :lost(_) => {}
+  }
+}
+
+fn Yard.rush_to(edit self, sound: Sound) {
   has_moved = @rush()
   has_raised_gates = @turn_treadmill()
   if @animals.any(animal => @ground.at(animal.at) is :supper) {
     @phase = :lost(:supper_ruined)
   } else if not has_moved and not has_raised_gates {
-    @phase = @phase_at_rest()
+    @phase = @phase_after(sound)
   }
 }
 
 pub fn Yard.settle(edit self) {
   while @is_in_motion() { @beat() }
+}
+
+// The bull goes last, which is what lets a rushing herd get in his way.
+fn Yard.phase_after(self, noise: Sound?) -> Phase {
+  if @is_bull_roused(noise) { :charging } else { @phase_at_rest() }
 }
 
 fn Yard.phase_at_rest(self) -> Phase {
@@ -109,7 +131,7 @@ fn Yard.walk(edit self, direction: Direction) {
   ahead = @cook.step(direction) else fail Refusal.in_the_way
   if @ground.at(ahead) is :shut_gate {
     @ground.put(ahead, :open_gate)
-  } else if @ground.at(ahead).lets_cook_in() {
+  } else if @ground.at(ahead).lets_cook_in() and @bull?.at != ahead {
     @cook = ahead
   } else {
     fail Refusal.in_the_way

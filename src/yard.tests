@@ -8,7 +8,7 @@ fn empty_yard(map: Str) -> Yard { Plan { map }.build() }
 // Every animal on the map is of this kind, and has this mind.
 fn yard_of(kind: Kind, mind: Mind, map: Str) -> Yard {
   count = map.char_list().count(symbol => symbol.is_digit())
-  Plan { map, animals: List.filled(count, (kind, mind)), scoops: 2 }.build()
+  Plan { map, animals: List.filled(count, (kind, mind)), scoops: 2, bull_faces: :right }.build()
 }
 
 fn Yard.trusts(self, sound: Sound) -> List<Int> {
@@ -24,6 +24,8 @@ fn Yard.drawn_like(self, shape: Str) -> Text {
       spot = Spot { x, y }
       if @animals.find_where(animal => animal.at == spot) is some(index) {
         line.add_int(index + 1)
+      } else if @bull?.at == spot {
+        line.push('B')
       } else {
         line.push_char(if spot == @cook { '@' } else { @ground.at(spot).symbol })
       }
@@ -165,4 +167,46 @@ test "stragglers don't turn a treadmill" {
 test "the cook can't open a mill gate, or shut one" {
   expect after(empty_yard("@TX"), "RR") fails :in_the_way
   expect after(empty_yard("@x"), "s") fails :no_gate_to_shut
+}
+
+fn phase_after_moves(map: Str, letters: Str) -> Phase {
+  after(yard_of(:pig, Mind(gong: 5), map), letters).phase
+}
+
+test "the bull charges at a noise that he hears, and turns round at the end of his lane" {
+  expect map_after(:pig, "B...\n#..@", "p") == "B...\n#..@"
+  expect map_after(:pig, "B...\n#..@", "w") == "...B\n#..@"
+  expect map_after(:pig, "B...\n#..@", "ww") == "B...\n#..@"
+}
+
+test "a shut gate stops the bull, and an open one doesn't" {
+  expect map_after(:pig, "B.+.S\n@", "g") == ".B+.S\n@"
+  expect map_after(:pig, "B.X.S\n@", "g") == ".BX.S\n@"
+  expect phase_after_moves("B./.S\n@", "g") == :lost(:supper_ruined)
+}
+
+test "the bull tosses a cook who steps into his lane, or opens a gate onto it" {
+  expect phase_after_moves("B..\n..@", "U") == :lost(:cook_tossed)
+  expect phase_after_moves("B.+@", "L") == :lost(:cook_tossed)
+  expect phase_after_moves(".B.\n@..", "U") == :ready
+}
+
+test "a herd that rushes into his lane blocks the bull, and a lone animal doesn't" {
+  blocked = after(yard_of(:pig, Mind(gong: 5), "##2#\n##1#\nB..S\n##@#"), "g")
+  expect blocked.phase == :ready and blocked.feats == [:blocked_bull]
+  expect blocked.bull == Bull { at: Spot { x: 1, y: 2 }, facing: :right }
+  expect phase_after_moves("##1#\nB..S\n##@#", "g") == :lost(:animal_chased_off)
+}
+
+test "the cook can cross the lane behind a herd, or among them" {
+  expect phase_after_moves("B.12.\n..@..", each("U", "RRU")) == :ready
+}
+
+test "nobody walks through the bull" {
+  expect after(yard_of(:pig, Mind(), "@B"), "R") fails :in_the_way
+  expect map_after(:pig, "1B#@", "g") == "1B#@"
+}
+
+test "penning the last animal doesn't win if the bull then gets the supper" {
+  expect phase_after_moves("@p1\nB.S", "g") == :lost(:supper_ruined)
 }
