@@ -3,11 +3,14 @@
 import ./levels { Level, LevelIndex, levels }
 import ./yard { Move, Refusal, Yard }
 
+// What came of the player's latest move.
+pub type Attempt = made(move: Move, before: Frozen<Yard>) | refused(Refusal)
+
 pub type App {
   pub readonly level_index: LevelIndex = 0,
   pub readonly yard: Yard,
-  pub readonly refusal: Refusal? = none,  // why the latest move wasn't made
-  past: List<Frozen<Yard>> = [],          // the yard before each move or restart
+  pub readonly latest: Attempt? = none,
+  past: List<Frozen<Yard>> = [],  // the yard before each move or restart
   fewest_noises: Map<LevelIndex, Size> = Map(),
 }
 
@@ -43,24 +46,24 @@ pub fn App.play(edit self, move: Move) {
   @finish_motion()
   before = Frozen.of(@yard)
   @yard.play(move) catch refusal {
-    @refusal = refusal
+    @latest = :refused(refusal)
     return
   }
 
-  @refusal = none
+  @latest = :made(move, before)
   @past.push(before)
 }
 
 pub fn App.undo(edit self) {
   @finish_motion()
-  @refusal = none
+  @latest = none
   if @past.pop() is some(before) { @yard = before }
 }
 
 // This can be undone, like a move.
 pub fn App.restart(edit self) {
   @finish_motion()
-  @refusal = none
+  @latest = none
   start = @level().start()
   if @yard != start { @past.push(Frozen.of(replace(edit @yard, start))) }
 }

@@ -12,7 +12,7 @@ test "undo retraces every move" (index: LevelIndex, moves: List<Move>) {
     app.finish_motion()
     before = copy app.yard
     app.play(move)
-    if app.refusal is none { trail.push(before) } else { expect app.yard == before }
+    if app.latest is some(:made(_, _)) { trail.push(before) } else { expect app.yard == before }
   }
 
   for before in reverse trail {

@@ -5,7 +5,8 @@ import ./app { App }
 import ./board
 import ./ledger
 import ./levels { LevelIndex }
-import ./yard { Move, Refusal }
+import ./news
+import ./yard { Move }
 
 const beat_time = 90ms
 
@@ -21,13 +22,6 @@ const move_keys: List<(Key, Move)> = [
   (:char('f'), :feed),
 ]
 
-table explain(refusal: Refusal) -> Str {
-  :in_the_way      => "You can't walk there."
-  :no_gate_to_shut => "There's no open gate beside you with nobody in it."
-  :no_feed         => "The feed is all gone."
-  :not_her_turn    => "This yard is over."
-}
-
 // This runs again after every key or timer, so it changes the state only inside a handler.
 pub fn show(edit app: App) {
   level = app.level()
@@ -40,7 +34,7 @@ pub fn show(edit app: App) {
     ledger.show(app.yard)
   })
 
-  if app.refusal is some(refusal) { ui.text(explain(refusal)) }
+  show_news(app)
   ui.text(level.brief.replace("\n", " "))
   ui.spacer()
   ui.label("arrows walk  g gong  w whistle  p pail  f feed  s shut gate")
@@ -61,4 +55,35 @@ pub fn show(edit app: App) {
   }
 
   if ui.is_pressed(:char('q')) { ui.quit() }
+}
+
+fn show_news(app: App) {
+  match app.yard.phase {
+    :won =>
+      ui.text("{praise(app)} Press Enter to go on.", style: Style { color: :green, bold: true })
+    :lost(mishap) =>
+      ui.text("{news.mourn(mishap)} Press u to undo.", style: Style { color: :red, bold: true })
+    :ready | :rushing(_) | :charging => ui.text(latest_news(app), style: Style { color: :yellow })
+  }
+}
+
+fn latest_news(app: App) -> Text {
+  match app.latest {
+    some(:made(move, before)) => news.report(before, move, app.yard)
+    some(:refused(refusal)) => news.explain(refusal)
+    none => ""
+  }
+}
+
+fn praise(app: App) -> Text {
+  (noises, par) = (app.yard.noises, app.level().par)
+  verdict = if noises < par {
+    "which beats par"
+  } else if noises == par {
+    "which is par"
+  } else {
+    "and par is {par}"
+  }
+
+  "Everybody's home, and supper is safe! That took {noises} noises, {verdict}."
 }

@@ -1,4 +1,5 @@
 // A Session runs the view with no terminal.
+import ./helpers { solutions }
 
 type Player { app: App, session: ui.Session }
 
@@ -61,4 +62,12 @@ test "typing ahead of a rush gives the same yard as waiting for it" {
   _ = patient.press("UUUw")
   _ = patient.wait(10)
   expect patient.press("f") == screen_after("UUUwf")
+}
+
+test "the news tells of lessons, losses and wins" {
+  expect screen_after("gf").contains("More trust in the gong from Pg1 and Pg2")
+  expect screen_after("gfUUURRRRRDDDgR").contains("supper is ruined")
+  var player = Player()
+  _ = player.press(solutions[1])
+  expect player.wait(30).contains("That took 4 noises, which is par.")
 }
