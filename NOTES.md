@@ -24,3 +24,5 @@
 - A treadmill turns when a called animal is on it and in a herd of called animals. Every mill gate then stays up for good.
 - The bull charges after the rush has ended. He turns round at anything that isn't open ground, and stays put, still facing them, in front of a herd. Animals that are only standing there count toward that herd.
 - The yard is lost if the bull reaches the supper, the cook or an animal that isn't in a herd, even on the move that pens the last animal.
+- A key that's pressed during a rush or a charge skips to the end of it, and then counts as usual.
+- In a terminal smaller than 80 by 24, only the trust ledger is shown.

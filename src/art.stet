@@ -82,3 +82,10 @@ pub fn lane(kind: Tile, facing: Direction) -> Sprite {
     style: ink(203, 52),
   }
 }
+
+// A tile while the player is looking at how far a noise would carry.
+pub fn listening(kind: Tile, is_in_earshot: Bool) -> Sprite {
+  plain = tile(kind)
+  if not is_in_earshot { return Sprite { ..plain, style: ink(240, 234) } }
+  if kind is :grass { Sprite { text: " ♪ ", style: ink(113, turf) } } else { plain }
+}

@@ -3,14 +3,20 @@ import extra/term_ui as ui
 import extra/tui { Frame }
 import ./art { Sprite }
 import ./grid { Spot }
+import ./mind { Sound }
 import ./yard { Yard }
 
-pub fn show(yard: Yard) {
+// If there's a `previewed` sound, the ground beyond its earshot is grayed out.
+pub fn show(yard: Yard, previewed: Sound?) {
   ui.canvas(:fixed(grid.width * art.spot_width), :fixed(grid.height), (edit frame) => {
     for y in 0..grid.height {
       for x in 0..grid.width {
         spot = Spot { x, y }
-        draw(edit frame, spot, art.tile(yard.ground.at(spot)))
+        tile = yard.ground.at(spot)
+        draw(edit frame, spot, match previewed {
+          some(sound) => art.listening(tile, yard.is_in_earshot(spot, sound))
+          none => art.tile(tile)
+        })
       }
     }
 

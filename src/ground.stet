@@ -59,6 +59,8 @@ pub fn Ground.fenced() -> Ground { Ground { rows: [[Tile.fence; grid.width]; gri
 
 pub fn Ground.at(self, spot: Spot) -> Tile { @rows[spot.y][spot.x] }
 
+pub fn Ground.has(self, tile: Tile) -> Bool { @rows.any(row => row.has(tile)) }
+
 pub fn Ground.put(edit self, spot: Spot, tile: Tile) { @rows[spot.y][spot.x] = tile }
 
 // Returns whether there were any to raise.

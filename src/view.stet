@@ -1,14 +1,18 @@
 // What the screen shows, and what each key does.
 import extra/term_ui as ui
-import extra/tui { Key, Style }
+import extra/tui { Key, Run, Style }
 import ./app { App }
 import ./board
+import ./guide
 import ./ledger
 import ./levels { LevelIndex }
+import ./mind { Sound }
 import ./news
 import ./yard { Move }
 
 const beat_time = 90ms
+const least_columns = 80
+const least_rows = 24
 
 const move_keys: List<(Key, Move)> = [
   (:up, :walk(:up)),
@@ -22,39 +26,117 @@ const move_keys: List<(Key, Move)> = [
   (:char('f'), :feed),
 ]
 
+// What's written below the yard. None of these covers the ledger.
+type Pane = brief | hint | rules
+
+pub type Screen { app: App, pane: Pane = :brief, previewed: Sound? = none }
+
+pub fn Screen.new() -> Screen { Screen { app: App.new() } }
+
 // This runs again after every key or timer, so it changes the state only inside a handler.
-pub fn show(edit app: App) {
-  level = app.level()
-  ui.label("Yard {app.level_index + 1}: {level.title}    Feed: {app.yard.scoops}", style: Style {
-    bold: true,
+pub fn show(edit screen: Screen) {
+  ui.with_size((columns, rows) => {
+    if columns >= least_columns and rows >= least_rows {
+      show_yard(screen, columns)
+    } else {
+      ledger.show(screen.app.yard)
+      ui.text("The yard needs a terminal of {least_columns} by {least_rows}.")
+    }
   })
 
+  handle_yard_keys(edit screen)
+  if screen.app.yard.is_in_motion() and ui.every("beat", beat_time) { screen.app.beat() }
+  if ui.is_pressed(:char('q')) { ui.quit() }
+}
+
+fn handle_yard_keys(edit screen: Screen) {
+  for (key, move) in move_keys {
+    if ui.is_pressed(key) { screen.app.play(move) }
+  }
+
+  if ui.is_pressed(:char('u')) { screen.app.undo() }
+  if ui.is_pressed(:char('r')) { screen.app.restart() }
+  if ui.is_pressed(:char('e')) { screen.previewed = next_preview(screen.previewed) }
+  if ui.is_pressed(:char('h')) { screen.toggle(:hint) }
+  if ui.is_pressed(:char('?')) { screen.toggle(:rules) }
+  if ui.is_pressed(:enter) { screen.go_on() }
+}
+
+table next_preview(previewed: Sound?) -> Sound? {
+  none           => :gong
+  some(:gong)    => :whistle
+  some(:whistle) => :pail
+  some(:pail)    => none
+}
+
+fn Screen.toggle(edit self, pane: Pane) {
+  @pane = if @pane == pane { :brief } else { pane }
+}
+
+fn Screen.go_on(edit self) {
+  @app.finish_motion()
+  if @app.yard.phase is :won and LevelIndex.of(@app.level_index + 1) is some(next) {
+    @app.enter(next)
+    @pane = :brief
+  }
+}
+
+fn show_yard(screen: Screen, columns: Size) {
+  app = screen.app
+  show_heading(app)
   ui.row(gap: 2, () => {
-    board.show(app.yard)
+    board.show(app.yard, screen.previewed)
     ledger.show(app.yard)
   })
 
-  show_news(app)
-  ui.text(level.brief.replace("\n", " "))
-  ui.spacer()
-  ui.label("arrows walk  g gong  w whistle  p pail  f feed  s shut gate")
-  ui.label("u undo  r restart  q quit")
-
-  for (key, move) in move_keys {
-    if ui.is_pressed(key) { app.play(move) }
-  }
-
-  if app.yard.is_in_motion() and ui.every("beat", beat_time) { app.beat() }
-  if ui.is_pressed(:char('u')) { app.undo() }
-  if ui.is_pressed(:char('r')) { app.restart() }
-  if ui.is_pressed(:enter) {
-    app.finish_motion()
-    if app.yard.phase is :won and LevelIndex.of(app.level_index + 1) is some(next) {
-      app.enter(next)
+  ui.column(width: :at_most(100), height: :fill, () => {
+    if screen.pane is not :rules { guide.show_legend(app.yard, min(columns, 100)) }
+    ui.column(height: :fixed(3), () => show_news(app))
+    match screen.pane {
+      :brief => ui.text(app.level().brief.replace("\n", " "))
+      :hint => ui.text("Hint: {app.level().hint.replace("\n", " ")}", style: Style { color: :cyan })
+      :rules => guide.show_rules()
     }
+  })
+
+  earshot = if screen.previewed is some(sound) { "earshot: {sound.name}" } else { "earshot" }
+  show_keys([
+    ("←↑↓→", "walk"),
+    ("g", "gong"),
+    ("w", "whistle"),
+    ("p", "pail"),
+    ("f", "feed"),
+    ("s", "shut gate"),
+  ])
+  show_keys([
+    ("u", "undo"),
+    ("r", "restart"),
+    ("e", earshot),
+    ("h", "hint"),
+    ("?", "rules"),
+    ("q", "quit"),
+  ])
+}
+
+fn show_heading(app: App) {
+  (level, yard) = (app.level(), app.yard)
+  spent = level.plan.scoops - yard.scoops
+  scoops = if level.plan.scoops == 0 { "none" } else { "●".repeat(yard.scoops) + "○".repeat(spent) }
+  title = "Yard {app.level_index + 1}: {level.title}"
+  ui.label(
+    "{title.pad_end(47)}Feed {scoops.pad_end(6)} Noises {yard.noises} (par {level.par})",
+    style: Style { bold: true },
+  )
+}
+
+fn show_keys(keys: [(Str, Str)]) {
+  var runs = List<Run>()
+  for (key, meaning) in keys {
+    runs.push(Run { text: key, style: Style { color: :cyan, bold: true } })
+    runs.push(Run { text: " {meaning}  " })
   }
 
-  if ui.is_pressed(:char('q')) { ui.quit() }
+  ui.styled_text(runs, wraps: false)
 }
 
 fn show_news(app: App) {

@@ -1,16 +1,17 @@
 // A Session runs the view with no terminal.
 import ./helpers { solutions }
+import ./levels { levels }
 
-type Player { app: App, session: ui.Session }
+type Player { state: Screen, session: ui.Session }
 
-fn Player.new(size: (Int, Int) = (80, 24)) -> Player {
-  var app = App.new()
-  app.enter(1)
-  Player { app, session: ui.Session.new(size) }
+fn Player.new(level: LevelIndex = 1, size: (Int, Int) = (80, 24)) -> Player {
+  var state = Screen.new()
+  state.app.enter(level)
+  Player { state, session: ui.Session.new(size) }
 }
 
 fn Player.screen(edit self) -> Text {
-  @session.render((edit provider) => with ui.View = edit provider { show(edit @app) }).text()
+  @session.render((edit provider) => with ui.View = edit provider { show(edit @state) }).text()
 }
 
 // Types these keys, where U, D, L and R are the arrows, and returns the screen.
@@ -50,11 +51,11 @@ test "the ledger follows an animal's training" {
 test "a rush is shown a step at a time" {
   var player = Player()
   _ = player.press("UUUw")
-  expect player.app.yard.animals[1].at.y == 5
+  expect player.state.app.yard.animals[1].at.y == 5
   _ = player.wait(1)
-  expect player.app.yard.animals[1].at.y == 4
+  expect player.state.app.yard.animals[1].at.y == 4
   _ = player.wait(9)
-  expect not player.app.yard.is_in_motion()
+  expect not player.state.app.yard.is_in_motion()
 }
 
 test "typing ahead of a rush gives the same yard as waiting for it" {
@@ -70,4 +71,53 @@ test "the news tells of lessons, losses and wins" {
   var player = Player()
   _ = player.press(solutions[1])
   expect player.wait(30).contains("That took 4 noises, which is par.")
+}
+
+test "e shows each noise's earshot in turn" {
+  expect screen_after("eee").contains("earshot: pail")
+  expect screen_after("eee").contains("### .  .  ♪  .  .  .")
+  expect screen_after("eeee") == screen_after("")
+}
+
+test "h and ? swap the brief for a hint or the rules, and back" {
+  expect screen_after("h").contains("Hint: An animal closes")
+  expect screen_after("?").contains("gong 9, whistle 5, pail 3")
+  expect screen_after(each("hh", "??")) == screen_after("")
+}
+
+test "nothing is cut off at 80 by 24" {
+  var player = Player(each(0..levels.size))
+  expect not player.press(each("", "h", "?e")).contains("…")
+  for key in solutions[player.state.app.level_index].chars {
+    expect not player.press("{key}").contains("…")
+  }
+
+  expect not player.wait(30).contains("…")
+}
+
+// Reads each animal's three numbers off the screen.
+fn shown_trusts(screen: Str) -> List<List<Int>> {
+  screen.lines().filter_map(line => {
+    (_, row) = try [" goat ", " goose ", " pig "]
+      .map(kind => line.cut_text(kind))
+      .first_where(((_, rest)) => rest is not none)
+    digits =
+      (try row).char_list().filter_map(symbol => symbol.to_digit(10).map(digit => Int(digit)))
+    if digits.size == 3 { digits } else { none }
+  })
+}
+
+test "every trust is on the screen, whatever is pressed" (
+  level: LevelIndex,
+  choices: List<u8>,
+  is_small: Bool,
+) {
+  var player = Player(level, if is_small { (40, 12) } else { (80, 24) })
+  keys = "UDLRgwpfsureh?".char_list()
+  for choice in choices.first_items(25) {
+    screen = player.press("{keys[choice % keys.size]}")
+    animals = player.state.app.yard.animals
+    expect shown_trusts(screen)
+      == animals.map(animal => Sound.all.map(sound => Int(animal.mind.trust(sound))))
+  }
 }

@@ -1,0 +1,64 @@
+// What the game tells the player about how it works.
+import extra/term_ui as ui
+import extra/tui { Run }
+import ./art { Sprite }
+import ./ground { Tile }
+import ./mind { Sound, max_trust, trust_gained, trust_lost }
+import ./yard { Yard }
+
+// At 80 columns, these just fit between the yard and the keys.
+pub fn show_rules() {
+  earshots = Sound.all.map(sound => "{sound.name} {sound.earshot}").join(", ")
+  for rule in [
+    "HEAR   Steps that a noise carries, through anything: {earshots}.",
+    "LEARN  Feed with your very next move, and each animal that heard the noise",
+    "       and is within 2 steps of the feed gains {trust_gained} trust in it, up to {max_trust}.",
+    "FORGET Any other animal that heard the noise loses {trust_lost} trust in it.",
+    "RUN    An animal runs to the noise that it trusts most (any of them, in a tie).",
+    "       It closes its longer gap to you first, and stops when it can't gain.",
+    "HERD   Three who touch are a herd, and a pig counts as two. A herd can flatten",
+    "       a hedge, turn a treadmill or stop the bull.",
+    "WIN    Have every kind in its own pen, with nobody in the supper.",
+  ] {
+    ui.label(rule)
+  }
+}
+
+table caption(tile: Tile) -> Str? {
+  :grass or :fence or :flat_hedge or :raised_gate => none
+  :shut_gate => "shut gate"
+  :open_gate => "open gate"
+  :supper    => "supper"
+  :goat_pen  => "goat pen"
+  :goose_pen => "goose pen"
+  :pig_pen   => "pig pen"
+  :hedge     => "hedge"
+  :stile     => "stile"
+  :pond      => "pond"
+  :rocks     => "rocks"
+  :treadmill => "treadmill"
+  :mill_gate => "mill gate"
+}
+
+// Names each thing that's in this yard, with as many to a row as fit.
+pub fn show_legend(yard: Yard, columns: Size) {
+  var entries: List<(Sprite, Text)> = [(art.cook(), "you")]
+  if yard.bull is some(bull) { entries.push((art.bull(bull.facing), "bull")) }
+  for tile in Tile.all {
+    if yard.ground.has(tile) and caption(tile) is some(name) {
+      entries.push((art.tile(tile), name))
+    }
+  }
+
+  var row = List<Run>()
+  for (sprite, name) in entries {
+    entry = [Run { text: sprite.text, style: sprite.style }, Run { text: " {name}  " }]
+    if tui.row_width(row) + tui.row_width(entry) > columns {
+      ui.styled_text(replace(edit row, []), wraps: false)
+    }
+
+    row.extend(entry)
+  }
+
+  ui.styled_text(row, wraps: false)
+}
