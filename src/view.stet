@@ -6,6 +6,7 @@ import ./board
 import ./guide
 import ./ledger
 import ./levels { LevelIndex }
+import ./menu
 import ./mind { Sound }
 import ./news
 import ./yard { Move }
@@ -29,12 +30,29 @@ const move_keys: List<(Key, Move)> = [
 // What's written below the yard. None of these covers the ledger.
 type Pane = brief | hint | rules
 
-pub type Screen { app: App, pane: Pane = :brief, previewed: Sound? = none }
+type Page = menu(selected: LevelIndex) | yard
+
+pub type Screen { app: App, page: Page = :menu(0), pane: Pane = :brief, previewed: Sound? = none }
 
 pub fn Screen.new() -> Screen { Screen { app: App.new() } }
 
 // This runs again after every key or timer, so it changes the state only inside a handler.
 pub fn show(edit screen: Screen) {
+  match screen.page {
+    :menu(selected) => menu_page(edit screen, selected)
+    :yard => yard_page(edit screen)
+  }
+
+  if ui.is_pressed(:char('q')) { ui.quit() }
+}
+
+fn menu_page(edit screen: Screen, selected: LevelIndex) {
+  chosen = menu.show(screen.app, selected)
+  screen.page = :menu(chosen)
+  if ui.is_pressed(:enter) { screen.enter(chosen) }
+}
+
+fn yard_page(edit screen: Screen) {
   ui.with_size((columns, rows) => {
     if columns >= least_columns and rows >= least_rows {
       show_yard(screen, columns)
@@ -46,7 +64,6 @@ pub fn show(edit screen: Screen) {
 
   handle_yard_keys(edit screen)
   if screen.app.yard.is_in_motion() and ui.every("beat", beat_time) { screen.app.beat() }
-  if ui.is_pressed(:char('q')) { ui.quit() }
 }
 
 fn handle_yard_keys(edit screen: Screen) {
@@ -60,6 +77,7 @@ fn handle_yard_keys(edit screen: Screen) {
   if ui.is_pressed(:char('h')) { screen.toggle(:hint) }
   if ui.is_pressed(:char('?')) { screen.toggle(:rules) }
   if ui.is_pressed(:enter) { screen.go_on() }
+  if ui.is_pressed(:escape) { screen.leave() }
 }
 
 table next_preview(previewed: Sound?) -> Sound? {
@@ -73,12 +91,21 @@ fn Screen.toggle(edit self, pane: Pane) {
   @pane = if @pane == pane { :brief } else { pane }
 }
 
+fn Screen.enter(edit self, index: LevelIndex) {
+  @app.enter(index)
+  (@page, @pane) = (:yard, :brief)
+}
+
+fn Screen.leave(edit self) {
+  @app.finish_motion()
+  @page = :menu(@app.level_index)
+}
+
+// After a win, this goes to the next yard, or from the last one to the menu.
 fn Screen.go_on(edit self) {
   @app.finish_motion()
-  if @app.yard.phase is :won and LevelIndex.of(@app.level_index + 1) is some(next) {
-    @app.enter(next)
-    @pane = :brief
-  }
+  if @app.yard.phase is not :won { return }
+  if LevelIndex.of(@app.level_index + 1) is some(next) { @enter(next) } else { @leave() }
 }
 
 fn show_yard(screen: Screen, columns: Size) {
@@ -114,6 +141,7 @@ fn show_yard(screen: Screen, columns: Size) {
     ("e", earshot),
     ("h", "hint"),
     ("?", "rules"),
+    ("Esc", "yards"),
     ("q", "quit"),
   ])
 }

@@ -6,7 +6,7 @@ type Player { state: Screen, session: ui.Session }
 
 fn Player.new(level: LevelIndex = 1, size: (Int, Int) = (80, 24)) -> Player {
   var state = Screen.new()
-  state.app.enter(level)
+  state.enter(level)
   Player { state, session: ui.Session.new(size) }
 }
 
@@ -120,4 +120,20 @@ test "every trust is on the screen, whatever is pressed" (
     expect shown_trusts(screen)
       == animals.map(animal => Sound.all.map(sound => Int(animal.mind.trust(sound))))
   }
+}
+
+test "the menu lists every yard, and Enter starts the chosen one" {
+  var player = Player()
+  listed = player.press("\x1b")
+  expect levels.all(level => listed.contains(level.title)) and not listed.contains("…")
+  expect player.press("DD\r").contains("Yard 4: Old Habits")
+}
+
+test "Enter doesn't leave a yard that isn't won" { expect screen_after("\r") == screen_after("") }
+
+test "the whole game can be played through" {
+  var player = Player(0)
+  for solution in solutions { _ = player.press("{solution}\r") }
+  expect player.screen().contains("the hands eat in peace")
+  expect player.screen().count("noises ★") == levels.size
 }

@@ -1,6 +1,6 @@
 // Types into the built program, PROGRAM, on a terminal of its own, and checks what it draws.
 //
-// Keep this to starting, a key or two and quitting. Test whole screens with a ui.Session.
+// Keep this to starting, one yard and quitting. Test whole screens with a ui.Session.
 import exec
 import net
 import settings
@@ -30,8 +30,12 @@ fn main() {
   terminal = Exec.stream(child, :input) else panic("it has no terminal")
   var screen = tui.Pane.new(80, 24, 0)
   wait_for(terminal, edit screen, "First Day")
-  terminal.add("s".bytes)
-  wait_for(terminal, edit screen, "no open gate")
+  terminal.add("\r".bytes)
+  wait_for(terminal, edit screen, "Yard 1")
+
+  // Win the first yard. The last rush has to play out by the program's own timer.
+  terminal.add("RRgfRRgRRRRRRRRg".replace("R", "\x1b[C").bytes)
+  wait_for(terminal, edit screen, "Everybody's home")
   terminal.add("q".bytes)
 
   // Read to the end, since it can't end while the terminal's buffer is full.
