@@ -1,13 +1,16 @@
 // How everything in a yard looks. Each thing has its own characters, so color is never needed.
-import extra/tui { Color, Style }
+import extra/tui { Style }
 import ./animal { Kind }
 import ./grid { Direction }
 import ./ground { Tile }
 
-// A spot is this many columns wide.
-pub const spot_width = 3
+// How many columns and rows a spot takes up.
+pub table Scale | columns: Size | rows: Size {
+  small         | 3             | 1
+  large         | 5             | 2
+}
 
-pub data Sprite { text: Text, style: Style }
+pub data Sprite { small: Text, large: [Text; 2], style: Style }
 
 // The numbers are from the terminal's palette of 256 colors.
 fn ink(color: u8, on: u8) -> Style { Style { color: :numbered(color), background: :numbered(on) } }
@@ -15,29 +18,40 @@ fn ink(color: u8, on: u8) -> Style { Style { color: :numbered(color), background
 const turf: u8 = 22
 const earth: u8 = 58
 
-pub fn tile(kind: Tile) -> Sprite {
-  match kind {
-    :grass => Sprite { text: " . ", style: ink(28, turf) }
-    :fence => Sprite { text: "###", style: ink(137, 94) }
-    :shut_gate => Sprite { text: "[+]", style: ink(16, 179) }
-    :open_gate => Sprite { text: "[ ]", style: ink(179, earth) }
-    :supper => Sprite { text: "\\_/", style: ink(160, 231) }
-    :goat_pen => Sprite { text: " gt", style: ink(222, earth) }
-    :goose_pen => Sprite { text: " gs", style: ink(153, 60) }
-    :pig_pen => Sprite { text: " pg", style: ink(218, 95) }
-    :hedge => Sprite { text: "%%%", style: ink(22, 70) }
-    :flat_hedge => Sprite { text: ",.,", style: ink(70, turf) }
-    :stile => Sprite { text: "=H=", style: ink(230, 94) }
-    :pond => Sprite { text: "~~~", style: ink(117, 24) }
-    :rocks => Sprite { text: "/^\\", style: ink(252, 240) }
-    :treadmill => Sprite { text: "(O)", style: ink(16, 208) }
-    :mill_gate => Sprite { text: "|X|", style: ink(16, 208) }
-    :raised_gate => Sprite { text: "| |", style: ink(208, earth) }
-  }
+fn sprite(small: Str, top: Str, bottom: Str, style: Style) -> Sprite {
+  Sprite { small, large: [top, bottom], style }
+}
+
+pub table tile(kind: Tile) -> Sprite {
+  :grass       => sprite(` . `, `     `, `  .  `, ink(34, turf))
+  :fence       => sprite(`###`, `═╪═╪═`, `═╪═╪═`, ink(137, 94))
+  :shut_gate   => sprite(`[+]`, `[\ /]`, `[/ \]`, ink(16, 179))
+  :open_gate   => sprite(`[ ]`, `[   ]`, `[   ]`, ink(179, earth))
+  :supper      => sprite(`\_/`, ` ))) `, `\___/`, ink(160, 231))
+  :goat_pen    => sprite(` gt`, `     `, ` goat`, ink(222, earth))
+  :goose_pen   => sprite(` gs`, `     `, `goose`, ink(153, 60))
+  :pig_pen     => sprite(` pg`, `     `, ` pig `, ink(218, 95))
+  :hedge       => sprite(`%%%`, `%%%%%`, `%%%%%`, ink(22, 70))
+  :flat_hedge  => sprite(`,.,`, `     `, `,.,.,`, ink(70, turf))
+  :stile       => sprite(`=H=`, ` |-| `, ` |-| `, ink(230, 94))
+  :pond        => sprite(`~~~`, `~ ~ ~`, ` ~ ~ `, ink(117, 24))
+  :rocks       => sprite(`/^\`, ` /\  `, `/  \^`, ink(252, 240))
+  :treadmill   => sprite(`(O)`, `>>>>>`, `(O=O)`, ink(16, 208))
+  :mill_gate   => sprite(`|X|`, `|XXX|`, `|XXX|`, ink(16, 208))
+  :raised_gate => sprite(`| |`, `|^^^|`, `|   |`, ink(208, earth))
+}
+
+// Open grass with a mark on it.
+fn marked(mark: Str, style: Style) -> Sprite { sprite(" {mark} ", "     ", "  {mark}  ", style) }
+
+// A tile while the player is looking at how far a noise would carry.
+pub fn listening(kind: Tile, is_in_earshot: Bool) -> Sprite {
+  if not is_in_earshot { return Sprite { ..tile(kind), style: ink(240, 234) } }
+  if kind is :grass { marked("♪", ink(113, turf)) } else { tile(kind) }
 }
 
 pub fn cook() -> Sprite {
-  Sprite { text: " @ ", style: Style { ..ink(231, 27), bold: true } }
+  sprite(" @ ", " (_) ", " -@- ", Style { ..ink(231, 27), bold: true })
 }
 
 table initials(kind: Kind) -> Str {
@@ -55,13 +69,22 @@ pub table coat(kind: Kind) -> Style {
   :pig   => ink(16, 218)
 }
 
+// The top row leaves room for the animal's number.
+table face(kind: Kind) -> (Str, Str) {
+  :goat  => (`)..(`, ` \/  `)
+  :goose => (`<') `, ` (__>`)
+  :pig   => (`^..^`, `(oo) `)
+}
+
 pub fn animal(kind: Kind, index: Size) -> Sprite {
-  Sprite { text: tag(kind, index), style: coat(kind) }
+  (top, bottom) = face(kind)
+  sprite(tag(kind, index), "{top}{index + 1}", bottom, coat(kind))
 }
 
 // The cook, where she has squeezed in beside an animal.
 pub fn cook_beside(kind: Kind, index: Size) -> Sprite {
-  Sprite { text: "@{tag(kind, index).last_bytes(2)}", style: cook().style }
+  name = tag(kind, index)
+  sprite("@{name.last_bytes(2)}", " {name} ", cook().large[1], cook().style)
 }
 
 table arrow(direction: Direction) -> Str {
@@ -72,20 +95,27 @@ table arrow(direction: Direction) -> Str {
 }
 
 pub fn bull(facing: Direction) -> Sprite {
-  Sprite { text: "{arrow(facing)}B{arrow(facing)}", style: Style { ..ink(231, 160), bold: true } }
+  way = arrow(facing)
+  sprite("{way}B{way}", `\___/`, "(o{way}o)", Style { ..ink(231, 160), bold: true })
 }
 
 // A tile in the bull's lane.
 pub fn lane(kind: Tile, facing: Direction) -> Sprite {
-  Sprite {
-    text: if kind is :grass { " {arrow(facing)} " } else { tile(kind).text },
-    style: ink(203, 52),
-  }
+  style = ink(203, 52)
+  if kind is :grass { marked(arrow(facing), style) } else { Sprite { ..tile(kind), style } }
 }
 
-// A tile while the player is looking at how far a noise would carry.
-pub fn listening(kind: Tile, is_in_earshot: Bool) -> Sprite {
-  plain = tile(kind)
-  if not is_in_earshot { return Sprite { ..plain, style: ink(240, 234) } }
-  if kind is :grass { Sprite { text: " ♪ ", style: ink(113, turf) } } else { plain }
+test "every sprite fills its spot exactly" {
+  (kind, ground) = (each(Kind.all), each(Tile.all))
+  for drawn in [
+    tile(ground),
+    lane(ground, :up),
+    cook(),
+    bull(:up),
+    animal(kind, 8),
+    cook_beside(kind, 8),
+  ] {
+    expect tui.display_width(drawn.small) == Scale.small.columns
+    expect drawn.large.all(row => tui.display_width(row) == Scale.large.columns)
+  }
 }

@@ -1,46 +1,50 @@
 // Draws a yard from above.
 import extra/term_ui as ui
 import extra/tui { Frame }
-import ./art { Sprite }
+import ./art { Scale, Sprite }
 import ./grid { Spot }
 import ./mind { Sound }
 import ./yard { Yard }
 
 // If there's a `previewed` sound, the ground beyond its earshot is grayed out.
-pub fn show(yard: Yard, previewed: Sound?) {
-  ui.canvas(:fixed(grid.width * art.spot_width), :fixed(grid.height), (edit frame) => {
+pub fn show(yard: Yard, scale: Scale, previewed: Sound?) {
+  ui.canvas(:fixed(grid.width * scale.columns), :fixed(grid.height * scale.rows), (edit frame) => {
+    lane = yard.bull_lane()
     for y in 0..grid.height {
       for x in 0..grid.width {
         spot = Spot { x, y }
-        tile = yard.ground.at(spot)
-        draw(edit frame, spot, match previewed {
-          some(sound) => art.listening(tile, yard.is_in_earshot(spot, sound))
-          none => art.tile(tile)
-        })
+        draw(
+          edit frame,
+          scale,
+          spot,
+          figure_at(yard, spot) else ground_at(yard, spot, lane, previewed),
+        )
       }
-    }
-
-    if yard.bull is some(bull) {
-      for spot in yard.bull_lane() {
-        draw(edit frame, spot, art.lane(yard.ground.at(spot), bull.facing))
-      }
-
-      draw(edit frame, bull.at, art.bull(bull.facing))
-    }
-
-    draw(edit frame, yard.cook, art.cook())
-    for index, animal in yard.animals {
-      sprite = if animal.at == yard.cook {
-        art.cook_beside(animal.kind, index)
-      } else {
-        art.animal(animal.kind, index)
-      }
-
-      draw(edit frame, animal.at, sprite)
     }
   })
 }
 
-fn draw(edit frame: Frame, spot: Spot, sprite: Sprite) {
-  frame.put(spot.x * art.spot_width, spot.y, sprite.text, sprite.style)
+fn figure_at(yard: Yard, spot: Spot) -> Sprite? {
+  if yard.animals.find_where(animal => animal.at == spot) is some(index) {
+    kind = yard.animals[index].kind
+    return if spot == yard.cook { art.cook_beside(kind, index) } else { art.animal(kind, index) }
+  }
+
+  if yard.bull is some(bull) and bull.at == spot { return art.bull(bull.facing) }
+  if spot == yard.cook { art.cook() } else { none }
+}
+
+fn ground_at(yard: Yard, spot: Spot, lane: [Spot], previewed: Sound?) -> Sprite {
+  tile = yard.ground.at(spot)
+  if yard.bull is some(bull) and lane.has(spot) { return art.lane(tile, bull.facing) }
+  sound = previewed else return art.tile(tile)
+  art.listening(tile, yard.is_in_earshot(spot, sound))
+}
+
+fn draw(edit frame: Frame, scale: Scale, spot: Spot, sprite: Sprite) {
+  (left, top) = (spot.x * scale.columns, spot.y * scale.rows)
+  match scale {
+    :small => frame.put(left, top, sprite.small, sprite.style)
+    :large => for row, text in sprite.large { frame.put(left, top + row, text, sprite.style) }
+  }
 }

@@ -1,7 +1,7 @@
 // What the game tells the player about how it works.
 import extra/term_ui as ui
 import extra/tui { Run }
-import ./art { Sprite }
+import ./art { Scale, Sprite }
 import ./ground { Tile }
 import ./mind { Sound, max_trust, trust_gained, trust_lost }
 import ./yard { Yard }
@@ -41,7 +41,7 @@ table caption(tile: Tile) -> Str? {
 }
 
 // Names each thing that's in this yard, with as many to a row as fit.
-pub fn show_legend(yard: Yard, columns: Size) {
+pub fn show_legend(yard: Yard, scale: Scale, columns: Size) {
   var entries: List<(Sprite, Text)> = [(art.cook(), "you")]
   if yard.bull is some(bull) { entries.push((art.bull(bull.facing), "bull")) }
   for tile in Tile.all {
@@ -52,7 +52,8 @@ pub fn show_legend(yard: Yard, columns: Size) {
 
   var row = List<Run>()
   for (sprite, name) in entries {
-    entry = [Run { text: sprite.text, style: sprite.style }, Run { text: " {name}  " }]
+    symbol = if scale is :large { sprite.large[1] } else { sprite.small }
+    entry = [Run { text: symbol, style: sprite.style }, Run { text: " {name}  " }]
     if tui.row_width(row) + tui.row_width(entry) > columns {
       ui.styled_text(replace(edit row, []), wraps: false)
     }

@@ -2,7 +2,9 @@
 import extra/term_ui as ui
 import extra/tui { Key, Run, Style }
 import ./app { App }
+import ./art { Scale }
 import ./board
+import ./grid
 import ./guide
 import ./ledger
 import ./levels { LevelIndex }
@@ -12,8 +14,11 @@ import ./news
 import ./yard { Move }
 
 const beat_time = 90ms
-const least_columns = 80
-const least_rows = 24
+
+// What the screen needs besides the yard: the ledger to its right, and a heading, the news, the
+// rules and the keys above and below it.
+const gutter = 2
+const rows_of_text = 15
 
 const move_keys: List<(Key, Move)> = [
   (:up, :walk(:up)),
@@ -54,16 +59,22 @@ fn menu_page(edit screen: Screen, selected: LevelIndex) {
 
 fn yard_page(edit screen: Screen) {
   ui.with_size((columns, rows) => {
-    if columns >= least_columns and rows >= least_rows {
-      show_yard(screen, columns)
+    if Scale.all.last_where(scale => fits(scale, columns, rows)) is some(scale) {
+      show_yard(screen, scale, columns)
     } else {
       ledger.show(screen.app.yard)
-      ui.text("The yard needs a terminal of {least_columns} by {least_rows}.")
+      ui.text("The yard needs a terminal of 80 by 24.")
     }
   })
 
   handle_yard_keys(edit screen)
   if screen.app.yard.is_in_motion() and ui.every("beat", beat_time) { screen.app.beat() }
+}
+
+fn ledger_column(scale: Scale) -> Size { grid.width * scale.columns + gutter }
+
+fn fits(scale: Scale, columns: Size, rows: Size) -> Bool {
+  columns >= ledger_column(scale) + ledger.width and rows >= grid.height * scale.rows + rows_of_text
 }
 
 fn handle_yard_keys(edit screen: Screen) {
@@ -108,16 +119,16 @@ fn Screen.go_on(edit self) {
   if LevelIndex.of(@app.level_index + 1) is some(next) { @enter(next) } else { @leave() }
 }
 
-fn show_yard(screen: Screen, columns: Size) {
+fn show_yard(screen: Screen, scale: Scale, columns: Size) {
   app = screen.app
-  show_heading(app)
-  ui.row(gap: 2, () => {
-    board.show(app.yard, screen.previewed)
+  show_heading(app, scale)
+  ui.row(gap: gutter, () => {
+    board.show(app.yard, scale, screen.previewed)
     ledger.show(app.yard)
   })
 
   ui.column(width: :at_most(100), height: :fill, () => {
-    if screen.pane is not :rules { guide.show_legend(app.yard, min(columns, 100)) }
+    if screen.pane is not :rules { guide.show_legend(app.yard, scale, min(columns, 100)) }
     ui.column(height: :fixed(3), () => show_news(app))
     match screen.pane {
       :brief => ui.text(app.level().brief.replace("\n", " "))
@@ -146,15 +157,13 @@ fn show_yard(screen: Screen, columns: Size) {
   ])
 }
 
-fn show_heading(app: App) {
+fn show_heading(app: App, scale: Scale) {
   (level, yard) = (app.level(), app.yard)
   spent = level.plan.scoops - yard.scoops
   scoops = if level.plan.scoops == 0 { "none" } else { "●".repeat(yard.scoops) + "○".repeat(spent) }
+  score = "Feed {scoops.pad_end(6)} Noises {yard.noises} (par {level.par})"
   title = "Yard {app.level_index + 1}: {level.title}"
-  ui.label(
-    "{title.pad_end(47)}Feed {scoops.pad_end(6)} Noises {yard.noises} (par {level.par})",
-    style: Style { bold: true },
-  )
+  ui.label("{title.pad_end(ledger_column(scale))}{score}", style: Style { bold: true })
 }
 
 fn show_keys(keys: [(Str, Str)]) {

@@ -1,4 +1,6 @@
 // A Session runs the view with no terminal.
+import ./animal { Kind }
+import ./art
 import ./helpers { solutions }
 import ./levels { levels }
 
@@ -85,8 +87,8 @@ test "h and ? swap the brief for a hint or the rules, and back" {
   expect screen_after(each("hh", "??")) == screen_after("")
 }
 
-test "nothing is cut off at 80 by 24" {
-  var player = Player(each(0..levels.size))
+test "nothing is cut off in the smallest terminal for each scale" {
+  var player = Player(each(0..levels.size), each((80, 24), (110, 33)))
   expect not player.press(each("", "h", "?e")).contains("…")
   for key in solutions[player.state.app.level_index].chars {
     expect not player.press("{key}").contains("…")
@@ -95,30 +97,31 @@ test "nothing is cut off at 80 by 24" {
   expect not player.wait(30).contains("…")
 }
 
-// Reads each animal's three numbers off the screen.
-fn shown_trusts(screen: Str) -> List<List<Int>> {
-  screen.lines().filter_map(line => {
-    (_, row) = try [" goat ", " goose ", " pig "]
-      .map(kind => line.cut_text(kind))
-      .first_where(((_, rest)) => rest is not none)
-    digits =
-      (try row).char_list().filter_map(symbol => symbol.to_digit(10).map(digit => Int(digit)))
-    if digits.size == 3 { digits } else { none }
-  })
+// Reads an animal's three numbers off the screen.
+fn shown_trusts(screen: Str, kind: Kind, index: Size) -> List<Int> {
+  (_, some(rest)) = screen.cut_text("{art.tag(kind, index)} {kind.name}") else return []
+  rest.cut('\n').0.char_list().filter_map(symbol => symbol.to_digit(10).map(digit => Int(digit)))
 }
 
 test "every trust is on the screen, whatever is pressed" (
   level: LevelIndex,
   choices: List<u8>,
-  is_small: Bool,
+  scale: Scale?,
 ) {
-  var player = Player(level, if is_small { (40, 12) } else { (80, 24) })
+  size = match scale {
+    none => (40, 12)
+    some(:small) => (80, 24)
+    some(:large) => (110, 33)
+  }
+
+  var player = Player(level, size)
   keys = "UDLRgwpfsureh?".char_list()
   for choice in choices.first_items(25) {
     screen = player.press("{keys[choice % keys.size]}")
-    animals = player.state.app.yard.animals
-    expect shown_trusts(screen)
-      == animals.map(animal => Sound.all.map(sound => Int(animal.mind.trust(sound))))
+    for index, animal in player.state.app.yard.animals {
+      trusts = Sound.all.map(sound => Int(animal.mind.trust(sound)))
+      expect shown_trusts(screen, animal.kind, index) == trusts
+    }
   }
 }
 
@@ -136,4 +139,15 @@ test "the whole game can be played through" {
   for solution in solutions { _ = player.press("{solution}\r") }
   expect player.screen().contains("the hands eat in peace")
   expect player.screen().count("noises ★") == levels.size
+}
+
+test "the yard is drawn as large as fits" {
+  (size, expected) = each(
+    ((110, 33), "^..^1"),
+    ((109, 33), " . Pg1"),
+    ((110, 32), " . Pg1"),
+    ((79, 24), "needs a terminal"),
+  )
+  var player = Player(1, size)
+  expect player.screen().contains(expected)
 }
