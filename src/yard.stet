@@ -1,11 +1,11 @@
 // One yard in play, and what the cook's moves do to it.
-part rush, bull
+part rush, bull, promises
 
 import ./animal { Animal }
 import ./grid { Direction, Spot }
-import ./ground { Ground, pen_of }
+import ./ground { Ground, Tile, pen_of }
 import ./herd
-import ./mind { Sound }
+import ./mind { Mind, Sound }
 
 pub type Move = walk(Direction) | shut_gates | call(Sound) | feed
 
@@ -52,6 +52,9 @@ pub fn Yard.is_in_earshot(self, spot: Spot, sound: Sound) -> Bool {
 // Feed lands at the cook's feet. An animal gets some if it's beside her, or one step of its own
 // from being so.
 pub fn Yard.can_reach_feed(self, animal: Animal) -> Bool {
+  claim if result { has_way_to_cook(self, animal) }
+  claim if steps_between(animal.at, @cook) <= 1 { result }
+
   animal.at.distance(@cook) <= 1 or Direction.all.any(direction => {
     animal.at.step(direction) is some(nearer)
       and nearer.distance(@cook) == 1
@@ -69,6 +72,33 @@ pub fn Yard.is_in_motion(self) -> Bool { @phase is :rushing(_) | :charging }
 
 // Makes one move of the cook's. What it sets in motion then plays out a `beat` at a time.
 pub fn Yard.play(edit self, move: Move) {
+  claim if fails { identical(self, old self) }
+  claim if old @phase is :ready and move is :call(_) { succeeds }
+  claim if old @phase is :ready and move is :feed { succeeds == (old @scoops > 0) }
+  claim @scoops == old @scoops - if succeeds and move is :feed { 1 } else { 0 }
+  claim @animals.size == (old @animals).size
+
+  // An animal hears just the sounds that carry to it.
+  claim if succeeds {
+    every animal in @animals {
+      every sound: Sound {
+        (animal.mind.heard == sound)
+          == (move == :call(sound) and carries(sound, steps_between(animal.at, @cook)))
+      }
+    }
+  }
+
+  // Its trust changes only in the sound that it had just heard, by whether it now gets food.
+  claim if succeeds {
+    every i in 0..@animals.size {
+      has_learned(
+        (old @animals)[i].mind,
+        move is :feed and (old self).can_reach_feed((old @animals)[i]),
+        @animals[i].mind,
+      )
+    }
+  }
+
   if @phase is not :ready { fail Refusal.not_her_turn }
   match move {
     :walk(direction) => @walk(direction)
@@ -84,6 +114,10 @@ pub fn Yard.play(edit self, move: Move) {
 
 // Moves whoever is running by one step.
 pub fn Yard.beat(edit self) {
+  // Nobody learns anything between the cook's moves.
+  claim @animals.size == (old @animals).size
+  claim every i in 0..@animals.size { @animals[i].mind == (old @animals)[i].mind }
+
   match @phase {
     :rushing(sound) => @rush_to(sound)
     :charging => @charge()

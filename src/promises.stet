@@ -1,0 +1,42 @@
+// The terms in which a yard's claims are stated. They're written from the game's rules, apart from
+// the code that they check, and they never run.
+part of yard
+
+spec fn steps_between(a: Spot, b: Spot) -> Int {
+  max(a.x, b.x) - min(a.x, b.x) + max(a.y, b.y) - min(a.y, b.y)
+}
+
+spec fn carries(sound: Sound, steps: Int) -> Bool {
+  match sound {
+    :gong => steps <= 9
+    :whistle => steps <= 5
+    :pail => steps <= 3
+  }
+}
+
+// Whether `now` is what an animal should make of one move, given what it had heard before it.
+spec fn has_learned(was: Mind, got_food: Bool, now: Mind) -> Bool {
+  every sound: Sound {
+    now.trust(sound)
+      == if was.heard != sound {
+        was.trust(sound)
+      } else if got_food {
+        min(was.trust(sound) + 3, 9)
+      } else {
+        max(was.trust(sound) - 1, 0)
+      }
+  }
+}
+
+spec fn is_shut(tile: Tile) -> Bool { tile is :shut_gate | :mill_gate }
+
+// Whether there's a way of at most two steps from the animal to the cook, with no fence, hedge or
+// shut gate in between.
+spec fn has_way_to_cook(yard: Yard, animal: Animal) -> Bool {
+  steps_between(animal.at, yard.cook) <= 1 or any between: Spot {
+    steps_between(animal.at, between) == 1
+      and steps_between(between, yard.cook) == 1
+      and not is_shut(yard.ground.at(between))
+      and yard.ground.at(between) is not :fence | :hedge
+  }
+}
