@@ -24,13 +24,15 @@ fn Yard.is_bull_roused(self, noise: Sound?) -> Bool {
 // Takes the charging bull one step, or ends his charge. A herd shields the cook even if she's
 // standing among them.
 fn Yard.charge(edit self) {
+  proved require @phase is :charging
+
   bull = @bull else panic("only a bull charges")
-  ahead = bull.at.step(bull.facing) else return @turn_round(bull)
+  ahead = bull.at.step(bull.facing) else return @turn_round()
   if @ground.at(ahead) is :supper {
     @bull = Bull { ..bull, at: ahead }
     @phase = :lost(:supper_ruined)
   } else if not @ground.at(ahead).is_open() {
-    @turn_round(bull)
+    @turn_round()
   } else if herd.is_in_herd(ahead, @animals) {
     @feats.push(:blocked_bull)
     @phase = @phase_at_rest()
@@ -43,7 +45,9 @@ fn Yard.charge(edit self) {
   }
 }
 
-fn Yard.turn_round(edit self, bull: Bull) {
-  @bull = Bull { ..bull, facing: bull.facing.opposite() }
+fn Yard.turn_round(edit self) {
+  proved require @phase is :charging
+
+  if edit @bull is some(bull) { bull.facing = bull.facing.opposite() }
   @phase = @phase_at_rest()
 }

@@ -40,3 +40,34 @@ spec fn has_way_to_cook(yard: Yard, animal: Animal) -> Bool {
       and yard.ground.at(between) is not :fence | :hedge
   }
 }
+
+// Whether going from one spot to the other is standing still or a single step, which isn't into a
+// gate that was shut.
+spec fn is_fair_step(ground: Ground, from: Spot, to: Spot) -> Bool {
+  to == from or (steps_between(from, to) == 1 and not is_shut(ground.at(to)))
+}
+
+// Whether the animal has just heard the sound that it trusts most.
+spec fn has_heard_favorite(mind: Mind) -> Bool {
+  mind.heard is some(sound)
+    and mind.trust(sound) > 0
+    and every other: Sound { mind.trust(other) <= mind.trust(sound) }
+}
+
+// What one beat may do to an animal.
+spec fn has_run_fairly(ground: Ground, cook: Spot, was: Animal, now: Animal) -> Bool {
+  now.kind == was.kind
+    and now.mind == was.mind
+    and is_fair_step(ground, was.at, now.at)
+    and (now.at == was.at
+      or (has_heard_favorite(was.mind)
+        and steps_between(now.at, cook) < steps_between(was.at, cook)))
+}
+
+spec fn is_home(ground: Ground, animal: Animal) -> Bool {
+  match animal.kind {
+    :goat => ground.at(animal.at) is :goat_pen
+    :goose => ground.at(animal.at) is :goose_pen
+    :pig => ground.at(animal.at) is :pig_pen
+  }
+}

@@ -5,11 +5,22 @@ part of yard
 // Gives each called animal one step, and returns whether any of them moved. The nearest go first,
 // so that a column of them keeps together.
 fn Yard.rush(edit self) -> Bool {
+  proved require @phase is :rushing(_)
+  claim identical(self, Yard { ..old self, animals: @animals, ground: @ground, feats: @feats })
+  claim @animals.size == (old @animals).size
+  claim every i in 0..@animals.size {
+    has_run_fairly(old @ground, @cook, (old @animals)[i], @animals[i])
+  }
+
   start = copy @animals
   order =
     List.filled_by(start.size, index => index).sorted_by(index => start[index].at.distance(@cook))
   var has_moved = false
   for index in order {
+    invariant @animals.size == start.size
+    invariant every spot: Spot { is_shut(@ground.at(spot)) == is_shut((old @ground).at(spot)) }
+    invariant every i in 0..start.size { has_run_fairly(old @ground, @cook, start[i], @animals[i]) }
+
     animal = start[index]
     if not animal.mind.is_called() { continue }
     ahead = @next_step(animal) else continue
@@ -27,6 +38,12 @@ fn Yard.rush(edit self) -> Bool {
 
 // An animal closes the longer of its two gaps to the cook, or else the other.
 fn Yard.next_step(self, animal: Animal) -> Spot? {
+  claim if result is some(ahead) {
+    steps_between(animal.at, ahead) == 1
+      and steps_between(ahead, @cook) < steps_between(animal.at, @cook)
+      and not is_shut(@ground.at(ahead))
+  }
+
   for direction in animal.at.directions_to(@cook) {
     ahead = animal.at.step(direction) else panic("a step toward the cook stays in the yard")
     if @can_run_onto(animal, ahead) { return ahead }

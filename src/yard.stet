@@ -34,6 +34,15 @@ pub type Yard {
   pub readonly phase: Phase = :ready,
   pub readonly feats: List<Feat> = [],  // since the latest move
 }
+  // No animal is ever inside a shut gate.
+  claim every animal in @animals { not is_shut(@ground.at(animal.at)) }
+  claim if @bull is some(bull) { not is_shut(@ground.at(bull.at)) }
+
+  // A yard is only won with every animal in its own kind's pen, and the bull out of the supper.
+  claim if @phase is :won {
+    every animal in @animals { is_home(@ground, animal) }
+  }
+  claim if @bull is some(bull) and @ground.at(bull.at) is :supper { @phase is :lost(_) }
 
 pub fn Yard.new(
   ground: Ground,
@@ -42,6 +51,9 @@ pub fn Yard.new(
   bull: Bull?,
   scoops: Size,
 ) -> Yard {
+  require animals.all(animal => ground.at(animal.at).is_open())
+  require if bull is some(standing) { ground.at(standing.at).is_open() }
+
   Yard { ground, cook, animals, bull, scoops }
 }
 
@@ -76,7 +88,10 @@ pub fn Yard.play(edit self, move: Move) {
   claim if old @phase is :ready and move is :call(_) { succeeds }
   claim if old @phase is :ready and move is :feed { succeeds == (old @scoops > 0) }
   claim @scoops == old @scoops - if succeeds and move is :feed { 1 } else { 0 }
-  claim @animals.size == (old @animals).size
+
+  // Only a beat moves an animal.
+  claim @animals.size == (old @animals).size and @bull == old @bull
+  claim every i in 0..@animals.size { @animals[i].at == (old @animals)[i].at }
 
   // An animal hears just the sounds that carry to it.
   claim if succeeds {
@@ -114,9 +129,27 @@ pub fn Yard.play(edit self, move: Move) {
 
 // Moves whoever is running by one step.
 pub fn Yard.beat(edit self) {
-  // Nobody learns anything between the cook's moves.
-  claim @animals.size == (old @animals).size
-  claim every i in 0..@animals.size { @animals[i].mind == (old @animals)[i].mind }
+  // An animal takes at most one step, toward its favorite sound, and never into a shut gate.
+  claim @animals.size == (old @animals).size and @cook == old @cook
+  claim every i in 0..@animals.size {
+    has_run_fairly(old @ground, @cook, (old @animals)[i], @animals[i])
+  }
+
+  claim if @bull is some(bull) {
+    old @bull is some(was) and is_fair_step(old @ground, was.at, bull.at)
+  }
+
+  // Running into the supper loses the yard, and a yard that's over stays as it is.
+  claim if old @phase is :rushing(_) and @animals.any(animal => @ground.at(animal.at) is :supper) {
+    @phase is :lost(_)
+  }
+
+  claim if not (old self).is_in_motion() { identical(self, old self) }
+
+  // Play doesn't go on once everybody has come to rest at home.
+  claim if (old self).is_in_motion() and @phase is :ready and @animals.size > 0 {
+    any animal in @animals { not is_home(@ground, animal) }
+  }
 
   match @phase {
     :rushing(sound) => @rush_to(sound)
@@ -126,6 +159,8 @@ pub fn Yard.beat(edit self) {
 }
 
 fn Yard.rush_to(edit self, sound: Sound) {
+  proved require @phase is :rushing(_)
+
   has_moved = @rush()
   has_raised_gates = @turn_treadmill()
   if @animals.any(animal => @ground.at(animal.at) is :supper) {
