@@ -210,3 +210,71 @@ test "nobody walks through the bull" {
 test "penning the last animal doesn't win if the bull then gets the supper" {
   expect phase_after_moves("@p1\nB.S", "g") == :lost(:supper_ruined)
 }
+
+// Generated yards are small and crowded, so that herds, gates and the bull keep meeting.
+type Cell = Int where 0 <= it < 30
+type Stock = (Cell, Kind, Mind)
+
+fn spot_of(cell: Cell) -> Spot { Spot { x: cell % 6, y: cell / 6 } }
+
+fn crowded_yard(tiles: [(Cell, Tile)], stock: [Stock], bull: (Cell, Direction)?) -> Yard {
+  var ground = Ground.fenced(), animals = List<Animal>(), taken: List<Cell> = [14]
+  for cell in 0..30 { ground.put(spot_of(cell), :grass) }
+  for (cell, tile) in tiles { ground.put(spot_of(cell), tile) }
+  var placed: Bull? = none
+  if bull is some((cell, facing)) and not taken.has(cell) {
+    taken.push(cell)
+    placed = Bull { at: spot_of(cell), facing }
+  }
+
+  for (cell, kind, mind) in stock {
+    if taken.has(cell) { continue }
+    taken.push(cell)
+    animals.push(Animal { kind, mind, at: spot_of(cell) })
+  }
+
+  for cell in taken { ground.put(spot_of(cell), :grass) }
+  Yard(ground, spot_of(14), animals, placed, 3)
+}
+
+fn expect_everyone_apart(yard: Yard) {
+  var spots = yard.animals.map(animal => animal.at)
+  if yard.bull is some(bull) { spots.push(bull.at) }
+  expect Set.of(spots).size == spots.size
+  if yard.phase is not :lost(_) {
+    expect yard.animals.all(animal => yard.ground.at(animal.at).lets_in(animal.kind))
+  }
+}
+
+// Each called animal has run until there's no free, open spot beside it that's nearer to the cook.
+fn expect_rush_spent(yard: Yard) {
+  for animal in yard.animals.filter(each_one => each_one.mind.is_called()) {
+    for spot in Direction.all.filter_map(direction => animal.at.step(direction)) {
+      is_nearer = 0 < spot.distance(yard.cook) < animal.at.distance(yard.cook)
+      expect not is_nearer or yard.is_taken(spot) or not yard.ground.at(spot).lets_in(animal.kind)
+    }
+  }
+}
+
+test "in any yard, called animals run as far as they can, keep apart and come to rest" (
+  tiles: List<(Cell, Tile)>,
+  stock: List<Stock>,
+  bull: (Cell, Direction)?,
+  moves: List<Move>,
+) {
+  var yard = crowded_yard(tiles, stock, bull)
+  for move in moves {
+    yard.play(move) catch _ { continue }
+
+    // Every beat of a rush brings someone nearer, or raises the gates, or is its last.
+    var beats_left = yard.animals.sum(animal => animal.at.distance(yard.cook)) + 2 + grid.width
+    while yard.is_in_motion() {
+      was_rushing = yard.phase is :rushing(_)
+      yard.beat()
+      beats_left -= 1
+      expect beats_left >= 0
+      expect_everyone_apart(yard)
+      if was_rushing and yard.phase is :ready | :charging | :won { expect_rush_spent(yard) }
+    }
+  }
+}
