@@ -8,7 +8,7 @@ pub const solutions: List<Text> = [
   "DLLLgfUUgDRRRRRRRgfULLUULgRDDLLLLUUULg",                // Two Tongues
   "RgRRRRURgDLLLLLwLLLLLLDLg",                             // Old Habits
   "DDLLLwgfDRRRRRRUgUURRRURg",                             // Through the Hedge
-  "RgfRRgUUULwDDDRRRRRURgDLLLLLDDDgfUUURRRRRRRgRgw",       // Wet Feet, Sure Feet
+  "RgfgUUUwDDDRRRRRRURgfDLLLLLDDDgfUUURRRRRRRgRg",         // Wet Feet, Sure Feet
   "RRRRRDgfUUULLgRRgfRRRRRRgLLLDDDDRgRRg",                 // The Treadmill
   "URRgDDRRRgfRRRRRDRg",                                   // The Bull
   "DRRRwUUUUwfDDgUULLLgfLULgDRRRDDRRRRRRwUURRURw",         // Hold That Bull

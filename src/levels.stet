@@ -170,7 +170,7 @@ pub const levels: List<Level> = [
       Get each kind into line with the way to its pen, and then call from the far end of the alley
       between the pens.
       """,
-    par: 8,
+    par: 7,
     plan: Plan {
       map: """
         ###############
