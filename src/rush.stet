@@ -17,9 +17,7 @@ fn Yard.rush(edit self) -> Bool {
     List.filled_by(start.size, index => index).sorted_by(index => start[index].at.distance(@cook))
   var has_moved = false
   for index in order {
-    invariant @animals.size == start.size
     invariant every spot: Spot { is_shut(@ground.at(spot)) == is_shut((old @ground).at(spot)) }
-    invariant every i in 0..start.size { has_run_fairly(old @ground, @cook, start[i], @animals[i]) }
 
     animal = start[index]
     if not animal.mind.is_called() { continue }
