@@ -1,5 +1,4 @@
 // What a yard is made of, and who can stand where.
-import arrays
 import ./animal { Kind }
 import ./grid { Spot }
 
@@ -65,12 +64,16 @@ pub fn Ground.put(edit self, spot: Spot, tile: Tile) { @rows[spot.y][spot.x] = t
 
 // Returns whether there were any to raise.
 pub fn Ground.raise_mill_gates(edit self) -> Bool {
-  before = copy @rows
-  @rows = arrays.map(before, row => arrays.map(row, tile => if tile is :mill_gate {
-    Tile.raised_gate
-  } else {
-    tile
-  }))
+  claim every spot: Spot {
+    @at(spot) == (old self).at(spot) or @at(spot) is :raised_gate
+  }
 
-  @rows != before
+  had_any = @has(:mill_gate)
+  for y in 0..grid.height {
+    for x in 0..grid.width {
+      if @rows[y][x] is :mill_gate { @rows[y][x] = :raised_gate }
+    }
+  }
+
+  had_any
 }
