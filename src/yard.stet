@@ -85,6 +85,7 @@ pub fn Yard.is_in_motion(self) -> Bool { @phase is :rushing(_) | :charging }
 // Makes one move of the cook's. What it sets in motion then plays out a `beat` at a time.
 pub fn Yard.play(edit self, move: Move) {
   claim if fails { identical(self, old self) }
+  claim if old @phase is not :ready { fails }
   claim if old @phase is :ready and move is :call(_) { succeeds }
   claim if old @phase is :ready and move is :feed { succeeds == (old @scoops > 0) }
   claim @scoops == old @scoops - if succeeds and move is :feed { 1 } else { 0 }
@@ -144,10 +145,10 @@ pub fn Yard.beat(edit self) {
     @phase is :lost(_)
   }
 
-  claim if not (old self).is_in_motion() { identical(self, old self) }
+  claim if old @phase is :won | :lost(_) { identical(self, old self) }
 
   // Play doesn't go on once everybody has come to rest at home.
-  claim if (old self).is_in_motion() and @phase is :ready and @animals.size > 0 {
+  claim if old @phase is :rushing(_) | :charging and @phase is :ready and @animals.size > 0 {
     any animal in @animals { not is_home(@ground, animal) }
   }
 
