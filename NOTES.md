@@ -26,3 +26,4 @@
 - The yard is lost if the bull reaches the supper, the cook or an animal that isn't in a herd, even on the move that pens the last animal.
 - A key that's pressed during a rush or a charge skips to the end of it, and then counts as usual.
 - In a terminal smaller than 80 by 24, only the trust ledger is shown.
+- A restart can be undone. Choosing the yard in play from the menu carries on with it, unless it's won, and choosing another drops its moves.
