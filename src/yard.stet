@@ -130,6 +130,8 @@ pub fn Yard.play(edit self, move: Move) {
 
 // Moves whoever is running by one step.
 pub fn Yard.beat(edit self) {
+  claim @scoops == old @scoops
+
   // An animal takes at most one step, toward its favorite sound, and never into a shut gate.
   claim @animals.size == (old @animals).size and @cook == old @cook
   claim every i in 0..@animals.size {
