@@ -71,3 +71,53 @@ spec fn is_home(ground: Ground, animal: Animal) -> Bool {
     :pig => ground.at(animal.at) is :pig_pen
   }
 }
+
+spec fn is_next(from: Spot, direction: Direction, to: Spot) -> Bool {
+  match direction {
+    :up => to.x == from.x and to.y == from.y - 1
+    :down => to.x == from.x and to.y == from.y + 1
+    :left => to.x == from.x - 1 and to.y == from.y
+    :right => to.x == from.x + 1 and to.y == from.y
+  }
+}
+
+// Whether it's ground that anyone can stand on.
+spec fn is_clear(tile: Tile) -> Bool {
+  tile is :grass | :flat_hedge | :treadmill | :open_gate | :raised_gate
+    or tile is :goat_pen | :goose_pen | :pig_pen
+}
+
+spec fn bears_cook(tile: Tile) -> Bool { is_clear(tile) or tile is :stile }
+
+spec fn is_occupied(yard: Yard, spot: Spot) -> Bool {
+  yard.bull?.at == spot or any animal in yard.animals { animal.at == spot }
+}
+
+spec fn walks_at(yard: Yard, move: Move, spot: Spot) -> Bool {
+  move is :walk(direction) and is_next(yard.cook, direction, spot)
+}
+
+spec fn steps_onto(yard: Yard, move: Move, spot: Spot) -> Bool {
+  walks_at(yard, move, spot) and bears_cook(yard.ground.at(spot)) and yard.bull?.at != spot
+}
+
+spec fn opens(yard: Yard, move: Move, spot: Spot) -> Bool {
+  walks_at(yard, move, spot) and yard.ground.at(spot) is :shut_gate
+}
+
+spec fn shuts(yard: Yard, move: Move, spot: Spot) -> Bool {
+  move is :shut_gates
+    and steps_between(yard.cook, spot) == 1
+    and yard.ground.at(spot) is :open_gate
+    and not is_occupied(yard, spot)
+}
+
+spec fn tile_after_move(yard: Yard, move: Move, spot: Spot) -> Tile {
+  if opens(yard, move, spot) {
+    :open_gate
+  } else if shuts(yard, move, spot) {
+    :shut_gate
+  } else {
+    yard.ground.at(spot)
+  }
+}

@@ -38,6 +38,9 @@ pub type Yard {
   claim every animal in @animals { not is_shut(@ground.at(animal.at)) }
   claim if @bull is some(bull) { not is_shut(@ground.at(bull.at)) }
 
+  // The cook is always on ground that she can walk on, and never under the bull.
+  claim bears_cook(@ground.at(@cook)) and @bull?.at != @cook
+
   // A yard is only won with every animal in its own kind's pen, and the bull out of the supper.
   claim if @phase is :won {
     every animal in @animals { is_home(@ground, animal) }
@@ -51,6 +54,7 @@ pub fn Yard.new(
   bull: Bull?,
   scoops: Size,
 ) -> Yard {
+  require ground.at(cook).lets_cook_in() and bull?.at != cook
   require animals.all(animal => ground.at(animal.at).is_open())
   require if bull is some(standing) { ground.at(standing.at).is_open() }
 
@@ -90,9 +94,31 @@ pub fn Yard.play(edit self, move: Move) {
   claim if old @phase is :ready and move is :feed { succeeds == (old @scoops > 0) }
   claim @scoops == old @scoops - if succeeds and move is :feed { 1 } else { 0 }
 
+  // A walk or a shutting is refused only if there's nothing for it to do.
+  claim if old @phase is :ready and move is :walk(_) | :shut_gates {
+    succeeds == any spot: Spot {
+      steps_onto(old self, move, spot) or opens(old self, move, spot) or shuts(old self, move, spot)
+    }
+  }
+
+  // The cook takes one step the way that she walks, if she can, and otherwise stays where she is.
+  claim @cook == old @cook or steps_onto(old self, move, @cook)
+  claim if succeeds {
+    every spot: Spot {
+      if steps_onto(old self, move, spot) { @cook == spot }
+    }
+  }
+
+  // Her move changes nothing on the ground but the gates that she opens or shuts.
+  claim if succeeds {
+    every spot: Spot { @ground.at(spot) == tile_after_move(old self, move, spot) }
+  }
+
   // Only a beat moves an animal.
   claim @animals.size == (old @animals).size and @bull == old @bull
-  claim every i in 0..@animals.size { @animals[i].at == (old @animals)[i].at }
+  claim every i in 0..@animals.size {
+    @animals[i].at == (old @animals)[i].at and @animals[i].kind == (old @animals)[i].kind
+  }
 
   // An animal hears just the sounds that carry to it.
   claim if succeeds {
@@ -211,6 +237,8 @@ fn Yard.walk(edit self, direction: Direction) {
 }
 
 fn Yard.shut_gates(edit self) {
+  claim succeeds == any spot: Spot { shuts(old self, :shut_gates, spot) }
+
   gates =
     Direction.all.filter_map(direction => @cook.step(direction)).filter(spot => @can_shut(spot))
   if gates.is_empty() { fail Refusal.no_gate_to_shut }

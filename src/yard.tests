@@ -59,6 +59,10 @@ test "she can only shut an open gate that's beside her" {
   expect after(empty_yard("@+."), each("s", "RRs")) fails :no_gate_to_shut
 }
 
+test "she shuts every gate beside her at once, and none at a corner" {
+  expect map_after(:goat, "///\n/@/\n///", "s") == "/+/\n+@+\n/+/"
+}
+
 test "a gate can't be shut on an animal" {
   yard = yard_of(:goat, Mind(gong: 1), "@/1")
   expect after(yard, "gs") fails :no_gate_to_shut
