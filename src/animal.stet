@@ -10,3 +10,9 @@ pub table Kind | heft: Int {
 }
 
 pub data Animal { kind: Kind, at: Spot, mind: Mind }
+
+pub spec fn are_apart(animals: [Animal]) -> Bool {
+  every i in 0..animals.size {
+    every j in 0..animals.size { i == j or animals[i].at != animals[j].at }
+  }
+}

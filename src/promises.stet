@@ -121,3 +121,16 @@ spec fn tile_after_move(yard: Yard, move: Move, spot: Spot) -> Tile {
     yard.ground.at(spot)
   }
 }
+
+spec fn bears(tile: Tile, kind: Kind) -> Bool {
+  is_clear(tile) or (tile is :pond and kind is :goose) or (tile is :rocks and kind is :goat)
+}
+
+// Whether the animal is beside the cook, or one step of its own from being so.
+spec fn is_near_feed(yard: Yard, animal: Animal) -> Bool {
+  steps_between(animal.at, yard.cook) <= 1 or any between: Spot {
+    steps_between(animal.at, between) == 1
+      and steps_between(between, yard.cook) == 1
+      and bears(yard.ground.at(between), animal.kind)
+  }
+}

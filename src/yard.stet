@@ -1,7 +1,7 @@
 // One yard in play, and what the cook's moves do to it.
 part rush, bull, promises
 
-import ./animal { Animal }
+import ./animal { Animal, Kind, are_apart }
 import ./grid { Direction, Spot }
 import ./ground { Ground, Tile, pen_of }
 import ./herd
@@ -38,6 +38,17 @@ pub type Yard {
   claim every animal in @animals { not is_shut(@ground.at(animal.at)) }
   claim if @bull is some(bull) { not is_shut(@ground.at(bull.at)) }
 
+  // No two share a spot, and each keeps to the ground that its kind can cross, or else is in the
+  // supper.
+  claim are_apart(@animals) and every animal in @animals { @bull?.at != animal.at }
+  claim every animal in @animals {
+    bears(@ground.at(animal.at), animal.kind)
+      or (@ground.at(animal.at) is :supper and @phase is :rushing(_) | :lost(:supper_ruined))
+  }
+  claim if @bull is some(bull) {
+    is_clear(@ground.at(bull.at)) or @ground.at(bull.at) is :supper
+  }
+
   // The cook is always on ground that she can walk on, and never under the bull.
   claim bears_cook(@ground.at(@cook)) and @bull?.at != @cook
 
@@ -57,6 +68,10 @@ pub fn Yard.new(
   require ground.at(cook).lets_cook_in() and bull?.at != cook
   require animals.all(animal => ground.at(animal.at).is_open())
   require if bull is some(standing) { ground.at(standing.at).is_open() }
+  require animals.all(animal => bull?.at != animal.at)
+  require every i in 0..animals.size {
+    every j in 0..i { animals[i].at != animals[j].at }
+  }
 
   Yard { ground, cook, animals, bull, scoops }
 }
@@ -69,7 +84,7 @@ pub fn Yard.is_in_earshot(self, spot: Spot, sound: Sound) -> Bool {
 // from being so.
 pub fn Yard.can_reach_feed(self, animal: Animal) -> Bool {
   claim if result { has_way_to_cook(self, animal) }
-  claim if steps_between(animal.at, @cook) <= 1 { result }
+  claim result == is_near_feed(self, animal)
 
   animal.at.distance(@cook) <= 1 or Direction.all.any(direction => {
     animal.at.step(direction) is some(nearer)
@@ -135,7 +150,7 @@ pub fn Yard.play(edit self, move: Move) {
     every i in 0..@animals.size {
       has_learned(
         (old @animals)[i].mind,
-        move is :feed and (old self).can_reach_feed((old @animals)[i]),
+        move is :feed and is_near_feed(old self, (old @animals)[i]),
         @animals[i].mind,
       )
     }
@@ -238,11 +253,32 @@ fn Yard.walk(edit self, direction: Direction) {
 
 fn Yard.shut_gates(edit self) {
   claim succeeds == any spot: Spot { shuts(old self, :shut_gates, spot) }
+  claim every spot: Spot {
+    @ground.at(spot) == tile_after_move(old self, :shut_gates, spot)
+  }
 
   gates =
     Direction.all.filter_map(direction => @cook.step(direction)).filter(spot => @can_shut(spot))
+  prove every spot: Spot {
+    if steps_between(@cook, spot) == 1 {
+      @cook.step(:up) == spot
+        or @cook.step(:down) == spot
+        or @cook.step(:left) == spot
+        or @cook.step(:right) == spot
+    }
+  }
+
+  prove every spot: Spot { gates.has(spot) == shuts(self, :shut_gates, spot) }
+
   if gates.is_empty() { fail Refusal.no_gate_to_shut }
-  for gate in gates { @ground.put(gate, :shut_gate) }
+  for done, gate in gates {
+    invariant every spot: Spot {
+      @ground.at(spot)
+        == if gates[..done].has(spot) { Tile.shut_gate } else { (old @ground).at(spot) }
+    }
+
+    @ground.put(gate, :shut_gate)
+  }
 }
 
 fn Yard.can_shut(self, spot: Spot) -> Bool {
