@@ -58,22 +58,55 @@ pub fn Ground.fenced() -> Ground { Ground { rows: [[Tile.fence; grid.width]; gri
 
 pub fn Ground.at(self, spot: Spot) -> Tile { @rows[spot.y][spot.x] }
 
-pub fn Ground.has(self, tile: Tile) -> Bool { @rows.any(row => row.has(tile)) }
+pub fn Ground.has(self, tile: Tile) -> Bool {
+  claim result == any spot: Spot { @at(spot) == tile }
+
+  proof {
+    if @rows.find_where(row => row.has(tile)) is some(y) and @rows[y].find(tile) is some(x) {
+      is_found_at(self, Spot { x, y }, tile)
+    }
+  }
+
+  @rows.any(row => row.has(tile))
+}
 
 pub fn Ground.put(edit self, spot: Spot, tile: Tile) { @rows[spot.y][spot.x] = tile }
 
 // Returns whether there were any to raise.
 pub fn Ground.raise_mill_gates(edit self) -> Bool {
-  claim every spot: Spot {
-    @at(spot) == (old self).at(spot) or @at(spot) is :raised_gate
-  }
+  claim every spot: Spot { @at(spot) == raised((old self).at(spot)) }
+  claim result == any spot: Spot { (old self).at(spot) is :mill_gate }
 
   had_any = @has(:mill_gate)
   for y in 0..grid.height {
+    invariant is_raised_before(old self, self, 0, y)
+
     for x in 0..grid.width {
+      invariant is_raised_before(old self, self, x, y)
+
       if @rows[y][x] is :mill_gate { @rows[y][x] = :raised_gate }
     }
   }
 
   had_any
+}
+
+spec fn raised(tile: Tile) -> Tile {
+  if tile is :mill_gate { :raised_gate } else { tile }
+}
+
+spec fn is_raised_before(was: Ground, now: Ground, x: Int, y: Int) -> Bool {
+  every spot: Spot {
+    now.at(spot)
+      == if spot.y < y or (spot.y == y and spot.x < x) {
+        raised(was.at(spot))
+      } else {
+        was.at(spot)
+      }
+  }
+}
+
+proof fn is_found_at(ground: Ground, found: Spot, tile: Tile) {
+  require ground.at(found) == tile
+  claim any spot: Spot { ground.at(spot) == tile }
 }

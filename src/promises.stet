@@ -134,3 +134,46 @@ spec fn is_near_feed(yard: Yard, animal: Animal) -> Bool {
       and bears(yard.ground.at(between), animal.kind)
   }
 }
+
+// Whether every fence, pen, supper, pond and so on is where it was, with none added. An ordinary
+// gate may swing either way, but a hedge only falls and a mill gate only rises.
+spec fn keeps_fixtures(was: Ground, now: Ground) -> Bool {
+  every spot: Spot {
+    match was.at(spot) {
+      :shut_gate | :open_gate => now.at(spot) is :shut_gate | :open_gate
+      :hedge => now.at(spot) is :hedge | :flat_hedge
+      :mill_gate => now.at(spot) is :mill_gate | :raised_gate
+      else => now.at(spot) == was.at(spot)
+    }
+  }
+}
+
+spec fn keeps_ordinary_gates(was: Ground, now: Ground) -> Bool {
+  every spot: Spot {
+    if was.at(spot) is :shut_gate | :open_gate { now.at(spot) == was.at(spot) }
+  }
+}
+
+// Those who answered the call.
+spec fn runners(animals: [Animal]) -> [Animal] {
+  animals.filter(animal => has_heard_favorite(animal.mind))
+}
+
+spec fn has_herd_on_treadmill(yard: Yard) -> Bool {
+  any animal in yard.animals {
+    yard.ground.at(animal.at) is :treadmill and has_herd_at(animal.at, runners(yard.animals))
+  }
+}
+
+spec fn trampled(was: Tile, spot: Spot, animals: [Animal]) -> Tile {
+  if was is :hedge and any animal in animals { animal.at == spot } { :flat_hedge } else { was }
+}
+
+// What one beat of a rush makes of a tile, given the yard after that beat.
+spec fn tile_after_rush(was: Tile, spot: Spot, now: Yard) -> Tile {
+  if was is :mill_gate and has_herd_on_treadmill(now) {
+    :raised_gate
+  } else {
+    trampled(was, spot, now.animals)
+  }
+}

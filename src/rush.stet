@@ -12,12 +12,20 @@ fn Yard.rush(edit self) -> Bool {
     has_run_fairly(old @ground, @cook, (old @animals)[i], @animals[i])
   }
 
+  claim every spot: Spot {
+    @ground.at(spot) == trampled((old @ground).at(spot), spot, @animals)
+  }
+
   start = copy @animals
   order =
     List.filled_by(start.size, index => index).sorted_by(index => start[index].at.distance(@cook))
   var has_moved = false
-  for index in order {
-    invariant every spot: Spot { is_shut(@ground.at(spot)) == is_shut((old @ground).at(spot)) }
+  for done, index in order {
+    invariant every spot: Spot {
+      @ground.at(spot) == trampled((old @ground).at(spot), spot, @animals)
+    }
+
+    invariant every later in order[done..] { @animals[later] == start[later] }
 
     animal = start[index]
     if not animal.mind.is_called() { continue }
@@ -61,6 +69,16 @@ fn Yard.can_run_onto(self, animal: Animal, spot: Spot) -> Bool {
 
 // A herd with a runner on a treadmill raises every mill gate for good. Returns whether it did.
 fn Yard.turn_treadmill(edit self) -> Bool {
+  claim identical(self, Yard { ..old self, ground: @ground, feats: @feats })
+  claim every spot: Spot {
+    @ground.at(spot)
+      == if (old @ground).at(spot) is :mill_gate and has_herd_on_treadmill(old self) {
+        Tile.raised_gate
+      } else {
+        (old @ground).at(spot)
+      }
+  }
+
   is_turning =
     @animals.any(animal => @ground.at(animal.at) is :treadmill and @is_stampeding(animal))
   if not is_turning or not @ground.raise_mill_gates() { return false }
@@ -70,5 +88,7 @@ fn Yard.turn_treadmill(edit self) -> Bool {
 
 // Only those who answered the call count, and not bystanders.
 fn Yard.is_stampeding(self, animal: Animal) -> Bool {
+  claim result == has_herd_at(animal.at, runners(@animals))
+
   herd.is_in_herd(animal.at, @animals.filter(other => other.mind.is_called()))
 }

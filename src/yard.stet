@@ -4,7 +4,7 @@ part rush, bull, promises
 import ./animal { Animal, Kind, are_apart }
 import ./grid { Direction, Spot }
 import ./ground { Ground, Tile, pen_of }
-import ./herd
+import ./herd { has_herd_at }
 import ./mind { Mind, Sound }
 
 pub type Move = walk(Direction) | shut_gates | call(Sound) | feed
@@ -37,6 +37,11 @@ pub type Yard {
   // No animal is ever inside a shut gate.
   claim every animal in @animals { not is_shut(@ground.at(animal.at)) }
   claim if @bull is some(bull) { not is_shut(@ground.at(bull.at)) }
+
+  // Whatever happens, only gates and hedges change, and only the cook's move works an ordinary
+  // gate.
+  claim every method { keeps_fixtures(old @ground, @ground) }
+  claim every pub method except [play] { keeps_ordinary_gates(old @ground, @ground) }
 
   // No two share a spot, and each keeps to the ground that its kind can cross, or else is in the
   // supper.
@@ -181,6 +186,15 @@ pub fn Yard.beat(edit self) {
 
   claim if @bull is some(bull) {
     old @bull is some(was) and is_fair_step(old @ground, was.at, bull.at)
+  }
+
+  // The ground changes only in a rush. A hedge falls under an animal that has just run into it, and
+  // the mill gates rise just when a herd is on a treadmill.
+  claim if old @phase is not :rushing(_) { @ground == old @ground }
+  claim if old @phase is :rushing(_) {
+    every spot: Spot {
+      @ground.at(spot) == tile_after_rush((old @ground).at(spot), spot, self)
+    }
   }
 
   // Running into the supper loses the yard, and a yard that's over stays as it is.

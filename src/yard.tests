@@ -168,6 +168,17 @@ test "stragglers don't turn a treadmill" {
   expect map_after(:goat, "@...T12.3X", "g") == "@123T....X"
 }
 
+test "an animal that wasn't called doesn't help to turn a treadmill" {
+  map = "@T1X\n#2##"
+  (second, expected) = each((Mind(gong: 1), "@1.x\n#2##"), (Mind(), "@1.X\n#2##"))
+  yard = Plan { map, animals: [(:pig, Mind(gong: 1)), (:pig, second)] }.build()
+  expect after(yard, "g").drawn_like(map) == expected
+}
+
+test "a treadmill changes nothing but the mill gates" {
+  expect map_after(:pig, "@T12X\n#+/S%\ngvps~\n^,Tx.", "g") == "@12.x\n#+/S%\ngvps~\n^,Tx."
+}
+
 test "the cook can't open a mill gate, or shut one" {
   expect after(empty_yard("@TX"), "RR") fails :in_the_way
   expect after(empty_yard("@x"), "s") fails :no_gate_to_shut
