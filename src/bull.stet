@@ -5,9 +5,17 @@ pub data Bull { at: Spot, facing: Direction }
 
 // Returns the open ground straight ahead of the bull, whoever is standing on it.
 pub fn Yard.bull_lane(self) -> List<Spot> {
+  claim every spot: Spot { result.has(spot) == is_in_lane(self, spot) }
+
   bull = @bull else return []
   var lane = List<Spot>(), end = bull.at
   while end.step(bull.facing) is some(ahead) and @ground.at(ahead).is_open() {
+    invariant end == bull.at or is_in_lane(self, end)
+    invariant every spot: Spot {
+      lane.has(spot)
+        == (is_ahead(bull, spot) and steps_between(bull.at, spot) <= steps_between(bull.at, end))
+    }
+
     lane.push(ahead)
     end = ahead
   }

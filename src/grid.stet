@@ -24,6 +24,10 @@ pub table Direction.opposite(self) -> Direction {
   :right => :left
 }
 
+claim every direction: Direction {
+  direction.opposite().dx == -direction.dx and direction.opposite().dy == -direction.dy
+}
+
 // Returns none at the yard's edge.
 pub fn Spot.step(self, direction: Direction) -> Spot? {
   Spot { x: try Column.of(@x + direction.dx), y: try Row.of(@y + direction.dy) }

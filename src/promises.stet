@@ -177,3 +177,59 @@ spec fn tile_after_rush(was: Tile, spot: Spot, now: Yard) -> Tile {
     trampled(was, spot, now.animals)
   }
 }
+
+spec fn is_everybody_home(ground: Ground, animals: [Animal]) -> Bool {
+  animals.size > 0 and every animal in animals { is_home(ground, animal) }
+}
+
+spec fn is_ahead(bull: Bull, spot: Spot) -> Bool {
+  match bull.facing {
+    :up => spot.x == bull.at.x and spot.y < bull.at.y
+    :down => spot.x == bull.at.x and spot.y > bull.at.y
+    :left => spot.y == bull.at.y and spot.x < bull.at.x
+    :right => spot.y == bull.at.y and spot.x > bull.at.x
+  }
+}
+
+// Whether the ground is clear all the way from the bull to this spot straight ahead of him.
+spec fn is_in_lane(yard: Yard, spot: Spot) -> Bool {
+  yard.bull is some(bull) and is_ahead(bull, spot) and every between: Spot {
+    if is_ahead(bull, between) and steps_between(bull.at, between) <= steps_between(bull.at, spot) {
+      is_clear(yard.ground.at(between))
+    }
+  }
+}
+
+// What follows a quiet move, or the end of a rush to `noise`.
+spec fn has_come_to_rest(yard: Yard, noise: Sound?) -> Bool {
+  is_heard = noise is some(sound)
+    and yard.bull is some(bull)
+    and carries(sound, steps_between(bull.at, yard.cook))
+  if is_heard or is_in_lane(yard, yard.cook) {
+    yard.phase is :charging
+  } else {
+    yard.phase is :ready | :won
+  }
+}
+
+// What one beat of a charge does to the bull and the phase, by what's right in front of him.
+spec fn has_charged(was: Yard, now: Yard) -> Bool {
+  (some(bull), some(after)) = (was.bull, now.bull) else return false
+  is_over = now.phase is :ready | :won
+  has_turned = after.at == bull.at and after.facing == bull.facing.opposite() and is_over
+  ahead = bull.at.step(bull.facing) else return has_turned
+  has_advanced = is_next(bull.at, bull.facing, after.at) and after.facing == bull.facing
+  if was.ground.at(ahead) is :supper {
+    has_advanced and now.phase is :lost(:supper_ruined)
+  } else if not is_clear(was.ground.at(ahead)) {
+    has_turned
+  } else if has_herd_at(ahead, was.animals) {
+    after == bull and is_over
+  } else if is_occupied(was, ahead) {
+    after == bull and now.phase is :lost(:animal_chased_off)
+  } else if ahead == was.cook {
+    after == bull and now.phase is :lost(:cook_tossed)
+  } else {
+    has_advanced and now.phase is :charging
+  }
+}

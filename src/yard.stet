@@ -63,6 +63,15 @@ pub type Yard {
   }
   claim if @bull is some(bull) and @ground.at(bull.at) is :supper { @phase is :lost(_) }
 
+  // Play never goes on with everybody at home, and the supper is only ruined by someone who's in
+  // it.
+  claim if @phase is :ready | :won { (@phase is :won) == is_everybody_home(@ground, @animals) }
+  claim if @phase is :lost(:supper_ruined) {
+    any spot: Spot { @ground.at(spot) is :supper and is_occupied(self, spot) }
+  }
+
+  claim if @phase is :charging { @bull is not none }
+
 pub fn Yard.new(
   ground: Ground,
   cook: Spot,
@@ -77,6 +86,8 @@ pub fn Yard.new(
   require every i in 0..animals.size {
     every j in 0..i { animals[i].at != animals[j].at }
   }
+
+  require animals.is_empty() or animals.any(animal => ground.at(animal.at) != pen_of(animal.kind))
 
   Yard { ground, cook, animals, bull, scoops }
 }
@@ -161,6 +172,11 @@ pub fn Yard.play(edit self, move: Move) {
     }
   }
 
+  // A noise starts a rush. Any other move rouses the bull just if it leaves her in his lane.
+  claim if succeeds {
+    if move is :call(sound) { @phase == :rushing(sound) } else { has_come_to_rest(self, none) }
+  }
+
   if @phase is not :ready { fail Refusal.not_her_turn }
   match move {
     :walk(direction) => @walk(direction)
@@ -202,12 +218,22 @@ pub fn Yard.beat(edit self) {
     @phase is :lost(_)
   }
 
-  claim if old @phase is :won | :lost(_) { identical(self, old self) }
+  claim if old @phase is :won | :lost(_) | :ready { identical(self, old self) }
 
   // Play doesn't go on once everybody has come to rest at home.
   claim if old @phase is :rushing(_) | :charging and @phase is :ready and @animals.size > 0 {
     any animal in @animals { not is_home(@ground, animal) }
   }
+
+  // The bull waits for the rush to end, and the animals stand still while he charges.
+  claim if old @phase is :rushing(sound) {
+    @bull == old @bull
+      and (@phase == :rushing(sound)
+        or @phase is :lost(:supper_ruined)
+        or has_come_to_rest(self, sound))
+  }
+
+  claim if old @phase is :charging { @animals == old @animals and has_charged(old self, self) }
 
   match @phase {
     :rushing(sound) => @rush_to(sound)
