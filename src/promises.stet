@@ -233,3 +233,33 @@ spec fn has_charged(was: Yard, now: Yard) -> Bool {
     has_advanced and now.phase is :charging
   }
 }
+
+// Whether it's a free spot beside the animal, nearer to the cook, that the animal would run onto.
+spec fn is_opening(yard: Yard, animal: Animal, spot: Spot) -> Bool {
+  tile = yard.ground.at(spot)
+  steps_between(animal.at, spot) == 1
+    and 0 < steps_between(spot, yard.cook) < steps_between(animal.at, yard.cook)
+    and not is_occupied(yard, spot)
+    and (bears(tile, animal.kind)
+      or tile is :supper
+      or (tile is :hedge and has_herd_at(animal.at, runners(yard.animals))))
+}
+
+spec fn is_stuck(yard: Yard, animal: Animal) -> Bool {
+  every spot: Spot { not is_opening(yard, animal, spot) }
+}
+
+spec fn is_rush_spent(yard: Yard) -> Bool {
+  every animal in yard.animals {
+    not has_heard_favorite(animal.mind) or is_stuck(yard, animal)
+  }
+}
+
+// If the gaps are equal, the one to the left or right counts as longer.
+spec fn closes_longer_gap(from: Spot, to: Spot, cook: Spot) -> Bool {
+  (to.y == from.y) == ((cook.x - from.x).abs() >= (cook.y - from.y).abs())
+}
+
+spec fn distance_to_go(yard: Yard) -> Int {
+  yard.animals.sum(animal => steps_between(animal.at, yard.cook))
+}

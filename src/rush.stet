@@ -16,6 +16,12 @@ fn Yard.rush(edit self) -> Bool {
     @ground.at(spot) == trampled((old @ground).at(spot), spot, @animals)
   }
 
+  claim if result {
+    distance_to_go(self) < distance_to_go(old self)
+  } else {
+    identical(self, old self) and is_rush_spent(self)
+  }
+
   start = copy @animals
   order =
     List.filled_by(start.size, index => index).sorted_by(index => start[index].at.distance(@cook))
@@ -26,6 +32,13 @@ fn Yard.rush(edit self) -> Bool {
     }
 
     invariant every later in order[done..] { @animals[later] == start[later] }
+    invariant if has_moved {
+      distance_to_go(self) < distance_to_go(old self)
+    } else {
+      identical(self, old self) and every earlier in order[..done] {
+        not has_heard_favorite(start[earlier].mind) or is_stuck(old self, start[earlier])
+      }
+    }
 
     animal = start[index]
     if not animal.mind.is_called() { continue }
@@ -39,6 +52,7 @@ fn Yard.rush(edit self) -> Bool {
     has_moved = true
   }
 
+  prove every i in 0..start.size { order.has(i) }
   has_moved
 }
 
@@ -48,6 +62,13 @@ fn Yard.next_step(self, animal: Animal) -> Spot? {
     steps_between(animal.at, ahead) == 1
       and steps_between(ahead, @cook) < steps_between(animal.at, @cook)
       and not is_shut(@ground.at(ahead))
+  }
+
+  claim if result is none { is_stuck(self, animal) }
+  claim if result is some(ahead) {
+    is_opening(self, animal, ahead)
+      and (closes_longer_gap(animal.at, ahead, @cook)
+        or every other: Spot { other == ahead or not is_opening(self, animal, other) })
   }
 
   for direction in animal.at.directions_to(@cook) {

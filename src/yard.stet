@@ -225,6 +225,9 @@ pub fn Yard.beat(edit self) {
     any animal in @animals { not is_home(@ground, animal) }
   }
 
+  // A rush goes on until no called animal has a step to take.
+  claim if old @phase is :rushing(_) and @phase is :ready | :won | :charging { is_rush_spent(self) }
+
   // The bull waits for the rush to end, and the animals stand still while he charges.
   claim if old @phase is :rushing(sound) {
     @bull == old @bull
