@@ -30,14 +30,19 @@ pub fn App.enter(edit self, index: LevelIndex) {
 
 pub fn App.beat(edit self) {
   @yard.beat()
+  @keep_score()
+}
+
+pub fn App.finish_motion(edit self) {
+  @yard.settle()
+  @keep_score()
+}
+
+fn App.keep_score(edit self) {
   if @yard.phase is :won {
     edit best = @fewest_noises.get_or_insert(@level_index, @yard.noises)
     best = min(best, @yard.noises)
   }
-}
-
-pub fn App.finish_motion(edit self) {
-  while @yard.is_in_motion() { @beat() }
 }
 
 // A move that's made during a rush skips to the end of it, so typing speed never changes the

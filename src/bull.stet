@@ -10,6 +10,7 @@ pub fn Yard.bull_lane(self) -> List<Spot> {
   bull = @bull else return []
   var lane = List<Spot>(), end = bull.at
   while end.step(bull.facing) is some(ahead) and @ground.at(ahead).is_open() {
+    decreases room_ahead(Bull { ..bull, at: end })
     invariant end == bull.at or is_in_lane(self, end)
     invariant every spot: Spot {
       lane.has(spot)

@@ -16,6 +16,7 @@ pub fn is_in_herd(spot: Spot, animals: [Animal]) -> Bool {
   var group = animals.filter(animal => animal.at == spot)
   loop {
     invariant is_gathered(spot, animals, group)
+    decreases animals.size - group.size
 
     grown = animals.filter(animal => group.any(member => member.at.touches(animal.at)))
     prove are_apart(grown)

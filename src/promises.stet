@@ -263,3 +263,26 @@ spec fn closes_longer_gap(from: Spot, to: Spot, cook: Spot) -> Bool {
 spec fn distance_to_go(yard: Yard) -> Int {
   yard.animals.sum(animal => steps_between(animal.at, yard.cook))
 }
+
+spec fn has_mill_gate(ground: Ground) -> Bool {
+  any spot: Spot { ground.at(spot) is :mill_gate }
+}
+
+spec fn room_ahead(bull: Bull) -> Int {
+  match bull.facing {
+    :up => bull.at.y
+    :down => grid.height - 1 - bull.at.y
+    :left => bull.at.x
+    :right => grid.width - 1 - bull.at.x
+  }
+}
+
+// The most beats that it can take for the yard to come to rest.
+spec fn beats_to_go(yard: Yard) -> Int {
+  charge = if yard.bull is some(bull) { room_ahead(bull) + 1 } else { 0 }
+  match yard.phase {
+    :rushing(_) => distance_to_go(yard) + Int(has_mill_gate(yard.ground)) + 1 + charge
+    :charging => charge
+    :ready | :won | :lost(_) => 0
+  }
+}

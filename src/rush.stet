@@ -91,6 +91,7 @@ fn Yard.can_run_onto(self, animal: Animal, spot: Spot) -> Bool {
 // A herd with a runner on a treadmill raises every mill gate for good. Returns whether it did.
 fn Yard.turn_treadmill(edit self) -> Bool {
   claim identical(self, Yard { ..old self, ground: @ground, feats: @feats })
+  claim result == (has_mill_gate(old @ground) and has_herd_on_treadmill(old self))
   claim every spot: Spot {
     @ground.at(spot)
       == if (old @ground).at(spot) is :mill_gate and has_herd_on_treadmill(old self) {

@@ -238,6 +238,10 @@ pub fn Yard.beat(edit self) {
 
   claim if old @phase is :charging { @animals == old @animals and has_charged(old self, self) }
 
+  // Every rush and every charge ends.
+  claim terminates
+  claim if old @phase is :rushing(_) | :charging { 0 <= beats_to_go(self) < beats_to_go(old self) }
+
   match @phase {
     :rushing(sound) => @rush_to(sound)
     :charging => @charge()
@@ -258,7 +262,15 @@ fn Yard.rush_to(edit self, sound: Sound) {
 }
 
 pub fn Yard.settle(edit self) {
-  while @is_in_motion() { @beat() }
+  claim terminates
+  claim @phase is :ready | :won | :lost(_)
+  claim if old @phase is :ready | :won | :lost(_) { identical(self, old self) }
+
+  while @is_in_motion() {
+    decreases beats_to_go(self)
+
+    @beat()
+  }
 }
 
 // The bull goes last, which is what lets a rushing herd get in his way.
