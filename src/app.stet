@@ -13,6 +13,11 @@ pub type App {
   past: List<Frozen<Yard>> = [],  // the yard before each move or restart
   fewest_noises: Map<LevelIndex, Size> = Map(),
 }
+  // Undo never goes back to the middle of a rush or a charge.
+  claim every earlier in @past { not earlier.is_in_motion() }
+
+  // Nothing else drops a move that could be taken back.
+  claim every method except [enter, undo] { (old @past).is_prefix_of(@past) }
 
 pub fn App.new() -> App { App { yard: levels[0].start() } }
 
@@ -29,11 +34,15 @@ pub fn App.enter(edit self, index: LevelIndex) {
 }
 
 pub fn App.beat(edit self) {
+  claim @past == old @past
+
   @yard.beat()
   @keep_score()
 }
 
 pub fn App.finish_motion(edit self) {
+  claim @past == old @past
+
   @yard.settle()
   @keep_score()
 }
@@ -48,6 +57,13 @@ fn App.keep_score(edit self) {
 // A move that's made during a rush skips to the end of it, so typing speed never changes the
 // result.
 pub fn App.play(edit self, move: Move) {
+  claim match @latest {
+    some(:made(_, before)) =>
+      @past == old @past + [before] and (old @yard.is_in_motion() or before == old @yard)
+    some(:refused(_)) => @past == old @past and (old @yard.is_in_motion() or @yard == old @yard)
+    none => false
+  }
+
   @finish_motion()
   before = Frozen.of(@yard)
   @yard.play(move) catch refusal {
@@ -60,6 +76,8 @@ pub fn App.play(edit self, move: Move) {
 }
 
 pub fn App.undo(edit self) {
+  claim if (old @past).last() is some(before) { @yard == before and @past + [before] == old @past }
+
   @finish_motion()
   @latest = none
   if @past.pop() is some(before) { @yard = before }
@@ -67,6 +85,14 @@ pub fn App.undo(edit self) {
 
 // This can be undone, like a move.
 pub fn App.restart(edit self) {
+  claim if not old @yard.is_in_motion() {
+    if @yard == old @yard {
+      @past == old @past
+    } else {
+      @past == old @past + [Frozen.of(old @yard)]
+    }
+  }
+
   @finish_motion()
   @latest = none
   start = @level().start()

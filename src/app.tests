@@ -1,4 +1,5 @@
 import ./helpers { move_for, solutions }
+import ./yard { Phase }
 
 fn App.play_all(edit self, letters: Str) {
   for letter in letters.chars { @play(move_for(letter) else panic("no move is {letter}")) }
@@ -33,6 +34,36 @@ test "a restart can be undone" {
   expect app.yard == levels[0].start()
   app.undo()
   expect app.yard == before
+}
+
+test "a move that won or lost the yard can be taken back, even before its rush has ended" {
+  (index, letters, ending) =
+    each((0, "RRgfRRgRRRRRRRR", Phase.won), (1, "gfUUURRRRRDDD", Phase.lost(:supper_ruined)))
+  var app = App.new()
+  app.enter(index)
+  app.play_all(letters)
+  before = copy app.yard
+  app.play(:call(:gong))
+  if each(false, true) {
+    app.finish_motion()
+    expect app.yard.phase == ending
+  }
+
+  app.undo()
+  expect app.yard == before
+}
+
+test "a win counts whether its last rush is watched or skipped" {
+  var app = App.new()
+  app.play_all("RRgfRRgRRRRRRRR")
+  app.play(:call(:gong))
+  if each(false, true) {
+    while app.yard.is_in_motion() { app.beat() }
+  } else {
+    app.enter(1)
+  }
+
+  expect app.best(0) == 3 and app.best(1) is none
 }
 
 test "the best win of each yard is kept" {

@@ -124,6 +124,7 @@ pub fn Yard.play(edit self, move: Move) {
   claim if old @phase is :ready and move is :call(_) { succeeds }
   claim if old @phase is :ready and move is :feed { succeeds == (old @scoops > 0) }
   claim @scoops == old @scoops - if succeeds and move is :feed { 1 } else { 0 }
+  claim @noises == old @noises + if succeeds and move is :call(_) { 1 } else { 0 }
 
   // A walk or a shutting is refused only if there's nothing for it to do.
   claim if old @phase is :ready and move is :walk(_) | :shut_gates {
@@ -192,7 +193,7 @@ pub fn Yard.play(edit self, move: Move) {
 
 // Moves whoever is running by one step.
 pub fn Yard.beat(edit self) {
-  claim @scoops == old @scoops
+  claim @scoops == old @scoops and @noises == old @noises
 
   // An animal takes at most one step, toward its favorite sound, and never into a shut gate.
   claim @animals.size == (old @animals).size and @cook == old @cook
