@@ -1,8 +1,9 @@
 // A Session runs the view with no terminal.
 import ./animal { Kind }
 import ./art
-import ./helpers { solutions }
+import ./helpers { after, solutions }
 import ./levels { levels }
+import ./yard { Yard }
 
 type Player { state: Screen, session: ui.Session }
 
@@ -40,6 +41,51 @@ fn screen_after(keys: Str) -> Text {
 test "an arrow moves the cook" {
   expect screen_after("").contains(`### .  .  @  . \_/`)
   expect screen_after("R").contains(`### .  .  .  @ \_/`)
+}
+
+test "each noise's key sounds that noise, as the screen says" {
+  (key, sound, noise) = each(
+    ("g", Sound.gong, "BONNNG!"),
+    ("w", Sound.whistle, "Fweeet!"),
+    ("p", Sound.pail, "Rattle, rattle."),
+  )
+  var player = Player()
+  screen = player.press(key)
+  expect player.state.app.yard.animals[0].mind.heard == sound
+  expect screen.contains(noise) and screen.contains("{key} {sound.name}")
+}
+
+test "s shuts the gate that the cook has opened" {
+  expect screen_after("UURRRRRRDDR").contains(" @ [ ]")
+  expect screen_after("UURRRRRRDDRs").contains(" @ [+]")
+}
+
+test "u takes back a move, and r starts the yard again" {
+  expect screen_after("gfRu").contains(`### .  .  @  . \_/`)
+  expect screen_after("gfRu").contains("Pg1 pig   ♪[3]")
+  expect screen_after("gfRr") == screen_after("")
+  expect screen_after("gfRru") == screen_after("gfRLu")
+}
+
+test "keys do what they would to a plain stack of yards" (level: LevelIndex, choices: List<u8>) {
+  var player = Player(level), stack: List<Yard> = [levels[level].start()]
+  keys = "UDLRgwpfsureh?x".char_list()
+  for choice in choices.first_items(25) {
+    (key, top) = (keys[choice % keys.size], copy stack[stack.size - 1])
+    match key {
+      'u' => if stack.size > 1 { _ = stack.pop() }
+      'r' => if top != stack[0] { stack.push(copy stack[0]) }
+      'e' | 'h' | '?' | 'x' => {}
+      else => {
+        stack.push(after(top, "{key}")) catch _ {}  // A refused move isn't a move.
+      }
+    }
+
+    _ = player.press("{key}")
+    var settled = copy player.state.app.yard
+    settled.settle()
+    expect settled == stack[stack.size - 1]
+  }
 }
 
 test "a refused move says why" { expect screen_after("s").contains("no open gate") }
