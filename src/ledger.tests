@@ -1,0 +1,86 @@
+import ./animal { Kind }
+import ./ground { Tile }
+import ./helpers { after }
+import ./mind { Mind, Trust }
+import ./plan { Plan }
+
+// Returns the animals' rows, without the heading or the key below them.
+fn rows_of(yard: Yard) -> List<Text> {
+  var session = ui.Session.new((width, 12))
+  drawn = session.render((edit provider) => with ui.View = edit provider { show(yard) }).text()
+  drawn.lines()[1..yard.animals.size + 1].map(line => Text(line.trim_end()))
+}
+
+fn lone(kind: Kind, mind: Mind, map: Str) -> Yard {
+  Plan { map, animals: [(kind, mind)], scoops: 1 }.build()
+}
+
+fn row_of(mind: Mind, map: Str, letters: Str = "") -> Text {
+  rows_of(after(lone(:goat, mind, map), letters))[0]
+}
+
+test "each trust is under its sound, and every sound that the animal follows is in brackets" {
+  (mind, expected) = each(
+    (Mind(0, 0, 0), "Gt1 goat    0     0     0"),
+    (Mind(9, 2, 1), "Gt1 goat   [9]    2     1"),
+    (Mind(1, 2, 0), "Gt1 goat    1    [2]    0"),
+    (Mind(0, 0, 1), "Gt1 goat    0     0    [1]"),
+    (Mind(3, 3, 1), "Gt1 goat   [3]   [3]    1"),
+    (Mind(3, 1, 3), "Gt1 goat   [3]    1    [3]"),
+    (Mind(0, 4, 4), "Gt1 goat    0    [4]   [4]"),
+    (Mind(5, 5, 5), "Gt1 goat   [5]   [5]   [5]"),
+  )
+  expect row_of(mind, "@.........1") == expected
+}
+
+test "a note marks each sound that would carry to the animal" {
+  (steps, expected) = each(
+    (3, "Gt1 goat  ♪ 0   ♪ 0   ♪ 0"),
+    (4, "Gt1 goat  ♪ 0   ♪ 0     0"),
+    (5, "Gt1 goat  ♪ 0   ♪ 0     0"),
+    (6, "Gt1 goat  ♪ 0     0     0"),
+    (9, "Gt1 goat  ♪ 0     0     0"),
+    (10, "Gt1 goat    0     0     0"),
+  )
+  expect row_of(Mind(), "@{"#".repeat(steps - 1)}1") == expected
+}
+
+test "a question mark is beside the sound that the animal has just heard, until the next move" {
+  expect row_of(Mind(), "@..1", "g") == "Gt1 goat  ♪ 0 ? ♪ 0   ♪ 0"
+  expect row_of(Mind(), "@..1", "w") == "Gt1 goat  ♪ 0   ♪ 0 ? ♪ 0"
+  expect row_of(Mind(), "@..1", "p") == "Gt1 goat  ♪ 0   ♪ 0   ♪ 0 ?"
+  expect not row_of(Mind(), "@...1", each("p", "gf")).has('?')
+}
+
+test "a star marks an animal two steps away only if it has a way to the feed" {
+  expect row_of(Mind(), each("@1", "@.1", "@/1", "@^1", "@#\n.1")).ends_with("*")
+  expect not row_of(Mind(), each("@#1", "@+1", "@X1", "@%1", "@~1", "@#\n#1", "@..1")).has('*')
+}
+
+test "a star marks just the animals that feed would teach" {
+  between = each(Tile.all).symbol
+  yard = lone(each(Kind.all), Mind(), each("@{between}1", "@{between}\n#1"))
+  expect rows_of(yard)[0].has('*') == (after(yard, "gf").animals[0].mind.trust(:gong) > 0)
+}
+
+test "an animal is marked as penned only in its own kind's pen" {
+  animals: List<(Kind, Mind)> = [(:goose, Mind(gong: 1)), (:pig, Mind(gong: 1)), (:goat, Mind())]
+  expect rows_of(after(Plan { map: "@vv12.3", animals }.build(), "g")) == [
+    "Gs1 goose ♪[1]? ♪ 0   ♪ 0   * pen",
+    "Pg2 pig   ♪[1]? ♪ 0   ♪ 0   *",
+    "Gt3 goat  ♪ 0 ?   0     0",
+  ]
+}
+
+test "the brackets foretell who comes, whatever an animal trusts" (
+  gong: Trust,
+  whistle: Trust,
+  pail: Trust,
+) {
+  yard = lone(:goat, Mind(gong, whistle, pail), "@..1")
+  cells = rows_of(yard)[0].split_text("♪").list()
+  for index, letter in ["g", "w", "p"] {
+    has_come = after(yard, letter).animals[0].at != yard.animals[0].at
+    expect cells[index + 1].has('[') == has_come
+  }
+}
