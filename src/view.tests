@@ -121,6 +121,27 @@ test "the news tells of lessons, losses and wins" {
   expect player.wait(30).contains("That took 4 noises, which is par.")
 }
 
+test "the heading counts the feed that's left and the noises made" {
+  var player = Player(9)
+  expect player.screen().contains("Feed ●●●●   Noises 0 (par 9)")
+  expect player.press("Lwf").contains("Feed ●●●○   Noises 1 (par 9)")
+}
+
+test "a win over par says so, and earns no star" {
+  var player = Player(0)
+  _ = player.press("p{solutions[0]}")
+  expect player.wait(30).contains("That took 4 noises, and par is 3.")
+  expect player.press("\x1b").lines().any(line => line.trim_end().ends_with("won with 4 noises"))
+}
+
+test "a loss to the bull says whom he caught, and Enter doesn't go on from it" {
+  (level, keys, expected) = each((7, "RRR", "The bull tosses you"), (7, "RRg", "chases it off"))
+  var player = Player(level)
+  _ = player.press(keys)
+  ending = player.wait(40)
+  expect ending.contains(expected) and player.press("\r") == ending
+}
+
 test "e shows each noise's earshot in turn" {
   expect screen_after("eee").contains("earshot: pail")
   expect screen_after("eee").contains("### .  .  ♪  .  .  .")
@@ -168,6 +189,15 @@ test "every trust is on the screen, whatever is pressed" (
       trusts = Sound.all.map(sound => Int(animal.mind.trust(sound)))
       expect shown_trusts(screen, animal.kind, index) == trusts
     }
+  }
+}
+
+test "the ledger of every yard fits in 33 by 8" {
+  var player = Player(each(0..levels.size), (33, 8))
+  screen = player.screen()
+  for index, animal in player.state.app.yard.animals {
+    trusts = Sound.all.map(sound => Int(animal.mind.trust(sound)))
+    expect shown_trusts(screen, animal.kind, index) == trusts
   }
 }
 
