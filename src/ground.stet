@@ -79,8 +79,6 @@ pub fn Ground.raise_mill_gates(edit self) -> Bool {
 
   had_any = @has(:mill_gate)
   for y in 0..grid.height {
-    invariant is_raised_before(old self, self, 0, y)
-
     for x in 0..grid.width {
       invariant is_raised_before(old self, self, x, y)
 

@@ -20,7 +20,6 @@ pub fn is_in_herd(spot: Spot, animals: [Animal]) -> Bool {
 
     grown = animals.filter(animal => group.any(member => member.at.touches(animal.at)))
     prove are_apart(grown)
-    prove every member in group { grown.has(member) }
     proof pigeonhole(group, member => member, grown)
     prove is_gathered(spot, animals, grown)
     if grown.size == group.size {

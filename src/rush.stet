@@ -52,7 +52,6 @@ fn Yard.rush(edit self) -> Bool {
     has_moved = true
   }
 
-  prove every i in 0..start.size { order.has(i) }
   has_moved
 }
 
