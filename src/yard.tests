@@ -194,6 +194,11 @@ test "the bull charges at a noise that he hears, and turns round at the end of h
   expect map_after(:pig, "B...\n#..@", "ww") == "B...\n#..@"
 }
 
+test "a bull who turns round to face the cook gives her one move to leave his lane" {
+  expect phase_after_moves("@B..\n....", each("p", "pD")) == :ready
+  expect phase_after_moves("@B..\n....", "pR") == :lost(:cook_tossed)
+}
+
 test "a shut gate stops the bull, and an open one doesn't" {
   expect map_after(:pig, "B.+.S\n@", "g") == ".B+.S\n@"
   expect map_after(:pig, "B.X.S\n@", "g") == ".BX.S\n@"
