@@ -10,20 +10,25 @@
 1. An animal learns only from a sound that it was close enough to hear, and food that it actually got. A sound that brings it nothing fades.
 2. An animal runs only to the sound that it trusts most.
 3. I can always see every animal's trust in every sound, as whole numbers.
-4. No animal ever passes through a shut gate, not even the bull.
+4. No animal ever passes through a shut gate, not even the bull. Only I open an ordinary gate, and only a herd on a treadmill raises a mill gate.
 5. I win just when every animal is in its own pen, and never with the supper ruined.
 6. Every yard can be won with the feed that it gives me, and I can take back any move.
+7. The supper, the fences and the pens stay where they are. Only gates and hedges ever change.
+8. I walk a step at a time, on open ground or a stile, and only work the gates beside me.
+9. The screen tells me the truth: each key does what it says, the ledger's marks match what each animal trusts, can hear and can reach, and an open gate never looks shut.
 
 ## Other rules
 - The cook can share a spot with an animal, so a herd never traps her.
 - Walking into a shut gate opens it, and takes the move. A gate can't be shut on an animal.
+- A second noise first settles the one before it. So trust that has just faded may no longer bring an animal, though the ledger showed it in brackets with a `?`.
 - A refused move, such as walking into a fence, isn't a move, so feed still counts after it.
 - When an animal's two gaps to the cook are equal, it tries left or right first. The nearest animal steps first, and in a tie the one with the lower number.
 - A pen doesn't hold an animal. It still comes when it's called, unless a gate or a fence stops it.
 - A herd is a group whose members touch at a side or a corner, directly or through each other. Kinds can mix. At a hedge, only animals who answered the call count.
 - A treadmill turns when a called animal is on it and in a herd of called animals. Every mill gate then stays up for good.
 - The bull charges after the rush has ended. He turns round at anything that isn't open ground, and stays put, still facing them, in front of a herd. Animals that are only standing there count toward that herd.
+- The bull charges at most once for each move. If he turns round to face the cook, she has one move to leave his lane.
 - The yard is lost if the bull reaches the supper, the cook or an animal that isn't in a herd, even on the move that pens the last animal.
 - A key that's pressed during a rush or a charge skips to the end of it, and then counts as usual.
-- In a terminal smaller than 80 by 24, only the trust ledger is shown.
+- In a terminal smaller than 80 by 24, only the trust ledger is shown. Below 33 by 8, that may be cut off too.
 - A restart can be undone. Choosing the yard in play from the menu carries on with it, unless it's won, and choosing another drops its moves.

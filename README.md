@@ -39,17 +39,27 @@ It needs a terminal of 80 by 24, and draws the animals as pictures from 110 by 3
 ## What's proved
 
 These hold for any yard and any moves:
-- An animal hears just the noises that carry to it. Its trust changes only in the noise that it has just heard: up if it gets feed, and down if it doesn't. Feed never reaches it from over 2 steps away, or through a fence, a hedge or a shut gate.
-- An animal moves only when it has just heard a noise that it trusts most, and only toward the cook.
-- Animals and the bull move one step at a time, and are never in a shut gate. So none passes through one.
-- A yard is only won with every animal in its own kind's pen, and play doesn't go on once a rush or a charge ends with them all there. Running into the supper loses the yard, and no move changes a yard that's lost.
-- A refused move changes nothing, and only feeding uses feed, a scoop at a time.
+- **Learning.** An animal hears just the noises that carry to it. Its trust changes only in the noise that it has just heard: up if it gets feed, and down if it doesn't. It gets feed just when it's beside the cook, or 2 steps away with ground between that its kind can cross. So never through a fence, a hedge or a shut gate.
+- **Running.** An animal moves only when it has just heard a noise that it trusts most, and only toward the cook. A rush goes on until no called animal has a step left to take, or the supper is ruined. Animals keep apart, only geese swim, only goats climb rocks, and none climbs a stile.
+- **Gates.** Animals and the bull move one step at a time, never into a shut gate, and no gate shuts on them. Only the cook opens or shuts an ordinary gate. Mill gates rise just when a herd of called animals has one of its own on a treadmill, and then stay up. So nobody passes through a shut gate.
+- **The ground.** Nothing else changes, except that a hedge falls under a called animal that runs into it. The supper, the fences and the pens stay where they are.
+- **The cook** takes one step the way that she walks, if it's open ground or a stile and the bull isn't there. She opens just the gate that she walks into, and shuts just the empty, open gates beside her.
+- **The bull** charges just when he has heard her noise, or her move leaves her in his lane, and he waits for the rush to end. He runs straight, turns round at the end of his lane, and stops for a herd.
+- **Winning and losing.** Once everyone is still, a yard that isn't lost is won just when every animal is in its own kind's pen. It's lost just when someone runs into the supper, or the bull catches the cook or an animal outside a herd. No move changes a yard that's over.
+- Every rush and every charge ends.
+- A move is refused only if the way is blocked, there's no gate to shut, the feed is gone or it isn't her turn, and then it changes nothing. Only feeding uses feed, a scoop at a time, and only a call counts as a noise.
+- **Undo.** Each move or restart in a yard at rest saves that yard, and undo gives back the latest one saved. Only undo and choosing a yard drop any.
+
+The proofs stop at the rules of play and undo. They say nothing about the keys or the screen, and they don't rule out a panic. src/promises.stet has most of the terms that they're stated in.
 
 ## What's only tested
 
 - That every yard can be won in par. Par is the best known, and you may beat it.
-- That a called animal does run, which way it goes, that animals keep apart and that every rush ends. Likewise that an animal 2 steps away does get its feed.
-- Herds, hedges, treadmills, ponds, rocks, and when the bull charges.
-- Undo, the keys and the screen, including that every animal's trust is always shown.
+- Who steps first in a crowd. It's proved that the step chosen for an animal closes its longer gap if it can, and enters a hedge only with a herd of called animals. That the rush then takes those steps, nearest animal first, is tested against a plain model.
+- That a map becomes the yard that it shows.
+- That each key makes its own move, that a move made during a rush can be undone, that a restart goes back to the start, and the best scores.
+- The screen: that every animal's trust is always shown, that the ledger's marks are true, that no two things in the yard look alike without color, the legend and the news. Colors aren't tested.
 
-That nobody starts inside a gate or a fence is checked at run time, as each yard is set up.
+## What's checked at run time
+
+As each yard is set up: that nobody starts inside a gate or a fence or on another's spot, though the cook may share one with an animal, and that the animals aren't all home already.
