@@ -164,6 +164,13 @@ test "a herd that runs over a treadmill raises the mill gates" {
   expect map_after(:goat, "@...XT12.X", "g") == "@...X12..X"
 }
 
+test "a herd that sets off from a treadmill turns it" {
+  // The first call leaves one pig on the treadmill, and the second brings both.
+  map = "@..#\n.#T1\n.2.X"
+  yard = Plan { map, animals: [(:pig, Mind(gong: 5, whistle: 5)), (:pig, Mind(gong: 5))] }.build()
+  expect after(yard, "RRwLLg").drawn_like(map) == "@1.#\n2#T.\n...x"
+}
+
 test "stragglers don't turn a treadmill" {
   expect map_after(:goat, "@...T12.3X", "g") == "@123T....X"
 }
