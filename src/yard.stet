@@ -214,6 +214,11 @@ pub fn Yard.beat(edit self) {
     }
   }
 
+  // No herd ever runs off a treadmill and leaves a mill gate down.
+  claim if old @phase is :rushing(_) and has_herd_on_treadmill(old self) {
+    not has_mill_gate(@ground)
+  }
+
   // Running into the supper loses the yard, and a yard that's over stays as it is.
   claim if old @phase is :rushing(_) and @animals.any(animal => @ground.at(animal.at) is :supper) {
     @phase is :lost(_)
