@@ -58,7 +58,22 @@ fn Model.step(edit self, index: Size) {
   }
 }
 
+// Returns whether any gate rose.
+fn Model.work_mill(edit self) -> Bool {
+  is_turning = any index in 0..@beasts.size {
+    beast = @beasts[index]
+    beast.is_called and @tile(beast.x, beast.y) == 'T' and @has_herd_around(index)
+  }
+
+  gates = @tiles.keys().filter(place => @tiles.get(place) == 'X')
+  if not is_turning or gates.is_empty() { return false }
+  for place in gates { @tiles[place] = 'x' }
+  @feats.add(:turned_treadmill)
+  true
+}
+
 fn Model.beat(edit self) {
+  if @work_mill() { return }
   var queue = List<(Int, Size)>()
   for index, beast in @beasts {
     if beast.is_called { queue.push((@gap(beast), index)) }
@@ -66,16 +81,7 @@ fn Model.beat(edit self) {
 
   queue.sort()
   for (_, index) in queue { @step(index) }
-  is_turning = queue.any(((_, index)) => {
-    @tile(@beasts[index].x, @beasts[index].y) == 'T' and @has_herd_around(index)
-  })
-
-  for place in @tiles.keys() {
-    if is_turning and @tiles.get(place) == 'X' {
-      @tiles[place] = 'x'
-      @feats.add(:turned_treadmill)
-    }
-  }
+  _ = @work_mill()
 }
 
 // In these yards the gong reaches everyone, and nobody trusts any other sound.

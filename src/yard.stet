@@ -258,8 +258,10 @@ pub fn Yard.beat(edit self) {
 fn Yard.rush_to(edit self, sound: Sound) {
   proved require @phase is :rushing(_)
 
-  has_moved = @rush()
+  // A herd that starts on a treadmill raises the gates before anyone steps, in a beat of its own.
   has_raised_gates = @turn_treadmill()
+  has_moved = not has_raised_gates and @rush()
+  if has_moved { _ = @turn_treadmill() }
   if @animals.any(animal => @ground.at(animal.at) is :supper) {
     @phase = :lost(:supper_ruined)
   } else if not has_moved and not has_raised_gates {
