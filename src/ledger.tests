@@ -33,6 +33,15 @@ test "each trust is under its sound, and every sound that the animal follows is 
   expect row_of(mind, "@.........1") == expected
 }
 
+test "the brackets allow for trust that the next noise will fade" {
+  (mind, expected) = each(
+    (Mind(1, 0, 0), "Gt1 goat  ♪ 1 ? ♪ 0   ♪ 0"),
+    (Mind(3, 3, 0), "Gt1 goat  ♪ 3 ? ♪[3]  ♪ 0"),
+    (Mind(3, 2, 0), "Gt1 goat  ♪[3]? ♪[2]  ♪ 0"),
+  )
+  expect row_of(mind, "@##1", "g") == expected
+}
+
 test "a note marks each sound that would carry to the animal" {
   (steps, expected) = each(
     (3, "Gt1 goat  ♪ 0   ♪ 0   ♪ 0"),
