@@ -81,6 +81,22 @@ test "an animal is marked as penned only in its own kind's pen" {
   ]
 }
 
+test "the brackets foretell who is called, whatever an animal trusts and has just heard" (
+  gong: Trust,
+  whistle: Trust,
+  pail: Trust,
+) {
+  // The fence keeps the goat where it is, in earshot of everything.
+  start = lone(:goat, Mind(gong, whistle, pail), "@#1")
+  for earlier in ["", "g", "w", "p", "gw", "pf"] {
+    yard = after(start, earlier)
+    cells = rows_of(yard)[0].split_text("♪").list()
+    for index, letter in ["g", "w", "p"] {
+      expect cells[index + 1].has('[') == after(yard, letter).animals[0].mind.is_called()
+    }
+  }
+}
+
 test "the brackets foretell who comes, whatever an animal trusts" (
   gong: Trust,
   whistle: Trust,
