@@ -20,7 +20,7 @@
 ## Other rules
 - The cook can share a spot with an animal, so a herd never traps her.
 - Walking into a shut gate opens it, and takes the move. A gate can't be shut on an animal.
-- A second noise first settles the one before it. So trust that has just faded may no longer bring an animal, though the ledger showed it in brackets with a `?`.
+- A second noise first settles the one before it. The ledger's brackets allow for that: they show what each animal will follow next, counting a trust with a `?` as 1 less.
 - A refused move, such as walking into a fence, isn't a move, so feed still counts after it.
 - When an animal's two gaps to the cook are equal, it tries left or right first. The nearest animal steps first, and in a tie the one with the lower number.
 - A pen doesn't hold an animal. It still comes when it's called, unless a gate or a fence stops it.

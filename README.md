@@ -15,7 +15,7 @@ It needs a terminal of 80 by 24, and draws the animals as pictures from 110 by 3
 ### . Gs3 @ Gt1Gt2 . %%% .  .  ↓  .  . \_/###  Gs4 goose ♪ 0   ♪ 0 ? ♪ 0
 ###Gs4 .  .  .  .  . =H= .  .  ↓ ############  Pg5 pig    [3]    0     0
 ############ . (O) . %%% .  .  ↓ [+] pg pg###  Pg6 pig    [3]    0     0
-### gt gt|X| .  .  . %%% .  .  ↓ ### pg pg###  [n] follows it  ? expects food
+### gt gt|X| .  .  . %%% .  .  ↓ ### pg pg###  [n] will follow  ? expects food
 #############################################  ♪ in earshot  * in reach of feed
 ```
 

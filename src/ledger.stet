@@ -12,7 +12,7 @@ pub fn show(yard: Yard) {
   ui.column(width: :fixed(width), () => {
     ui.label("Trust      gong whistle pail", style: Style { bold: true })
     for index, animal in yard.animals { ui.styled_text(row(yard, animal, index), wraps: false) }
-    ui.label("[n] follows it  ? expects food", style: Style { dim: true })
+    ui.label("[n] will follow  ? expects food", style: Style { dim: true })
     ui.label("♪ in earshot  * in reach of feed", style: Style { dim: true })
   })
 }
@@ -33,12 +33,12 @@ fn row(yard: Yard, animal: Animal, index: Size) -> List<Run> {
 
 fn trust_cell(yard: Yard, animal: Animal, sound: Sound) -> Run {
   trust = animal.mind.trust(sound)
-  follows = animal.mind.follows(sound)
+  will_follow = animal.mind.will_follow(sound)
   is_expecting = animal.mind.heard == sound
   earshot = if yard.is_in_earshot(animal.at, sound) { "♪" } else { " " }
-  number = if follows { "[{trust}]" } else { " {trust} " }
+  number = if will_follow { "[{trust}]" } else { " {trust} " }
   Run {
     text: " {earshot}{number}{if is_expecting { "?" } else { " " }}",
-    style: Style { bold: follows, color: if is_expecting { :yellow } else { :usual } },
+    style: Style { bold: will_follow, color: if is_expecting { :yellow } else { :usual } },
   }
 }

@@ -73,10 +73,10 @@ test "a star marks just the animals that feed would teach" {
 }
 
 test "an animal is marked as penned only in its own kind's pen" {
-  animals: List<(Kind, Mind)> = [(:goose, Mind(gong: 1)), (:pig, Mind(gong: 1)), (:goat, Mind())]
+  animals: List<(Kind, Mind)> = [(:goose, Mind(gong: 2)), (:pig, Mind(gong: 2)), (:goat, Mind())]
   expect rows_of(after(Plan { map: "@vv12.3", animals }.build(), "g")) == [
-    "Gs1 goose ♪[1]? ♪ 0   ♪ 0   * pen",
-    "Pg2 pig   ♪[1]? ♪ 0   ♪ 0   *",
+    "Gs1 goose ♪[2]? ♪ 0   ♪ 0   * pen",
+    "Pg2 pig   ♪[2]? ♪ 0   ♪ 0   *",
     "Gt3 goat  ♪ 0 ?   0     0",
   ]
 }

@@ -25,7 +25,7 @@ pub fn Mind.new(gong: Trust = 0, whistle: Trust = 0, pail: Trust = 0) -> Mind {
 pub fn Mind.trust(self, sound: Sound) -> Trust { @trusts[Int(sound)] }
 
 // If several sounds share the highest trust, it follows each of them.
-pub fn Mind.follows(self, sound: Sound) -> Bool {
+fn Mind.follows(self, sound: Sound) -> Bool {
   claim result == (@trust(sound) > 0 and every other: Sound { @trust(other) <= @trust(sound) })
 
   @trust(sound) > 0 and @trusts.all(trust => trust <= @trust(sound))
@@ -33,6 +33,13 @@ pub fn Mind.follows(self, sound: Sound) -> Bool {
 
 // Whether it has just heard a sound that it follows.
 pub fn Mind.is_called(self) -> Bool { @heard is some(sound) and @follows(sound) }
+
+// Whether hearing this sound next would call it. That would first fade a sound it has yet to judge.
+pub fn Mind.will_follow(self, sound: Sound) -> Bool {
+  var later = copy self
+  later.learn(got_food: false, hears: sound)
+  later.is_called()
+}
 
 // Takes in one move of the cook's. That settles the sound before it, by whether food came, and the
 // move may be a new sound itself.
