@@ -24,3 +24,5 @@ expect news_of("@123", "", 'f') == "Nobody had just heard a noise, so the feed t
 
 expect news_of("@123", "g", 'f')
   == "Food! More trust in the gong from Gt1 and Gt2. No food: less trust in the gong from Gt3."
+
+expect news_of("@B...123", "", 'p') == "Rattle, rattle. Only the bull is close enough to hear."
