@@ -26,3 +26,20 @@ expect news_of("@123", "g", 'f')
   == "Food! More trust in the gong from Gt1 and Gt2. No food: less trust in the gong from Gt3."
 
 expect news_of("@B...123", "", 'p') == "Rattle, rattle. Only the bull is close enough to hear."
+
+test "the news only says that nobody heard a noise if it stirred nobody" {
+  (to_goat, to_bull, letter) = (each(2..=11), each(2..=11), each('g', 'w', 'p'))
+  start = Plan {
+    map: "@{".".repeat(to_goat - 1)}1\n{"#".repeat(to_bull - 1)}B",
+    animals: [(:goat, Mind(1, 1, 1))],
+    scoops: 1,
+  }.build()
+
+  called = after(start, "{letter}")
+  is_stirred = called.animals != start.animals or called.bull != start.bull
+  of_noise = report(start, move_for(letter) else panic("it's a move"), called)
+  expect of_noise.contains("Nobody") == not is_stirred
+
+  of_feed = report(called, :feed, after(called, "f"))
+  expect not (is_stirred and of_feed.contains("Nobody") and of_feed.contains("hear"))
+}
