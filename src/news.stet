@@ -36,10 +36,13 @@ pub fn report(before: Yard, move: Move, now: Yard) -> Text {
       is some(sound) {
     sentences.append(lessons(before, now, sound))
   } else if move is :feed {
-    sentences.push("Nobody had just heard a noise, so the feed teaches nothing.")
+    sentences.push("Nobody was expecting food, so the feed teaches nothing.")
   }
 
-  if move is :call(sound) { sentences.push("{noise(sound)} {answer(now)}") }
+  if move is :call(sound) {
+    sentences.push("{noise(sound)} {answer(before, now, sound)}")
+  }
+
   for feat in now.feats { sentences.push(cheer(feat)) }
   sentences.join(" ")
 }
@@ -62,11 +65,13 @@ fn lessons(before: Yard, now: Yard, sound: Sound) -> List<Text> {
   sentences
 }
 
-fn answer(now: Yard) -> Text {
+fn answer(before: Yard, now: Yard, sound: Sound) -> Text {
   if tags_where(now, (_, animal) => animal.mind.is_called()) is some(tags) {
     "That calls {tags}."
   } else if tags_where(now, (_, animal) => animal.mind.heard is not none) is some(tags) {
     "It's heard by {tags}, but nobody comes."
+  } else if before.bull is some(bull) and before.is_in_earshot(bull.at, sound) {
+    "Only the bull is close enough to hear."
   } else {
     "Nobody is close enough to hear."
   }

@@ -20,7 +20,7 @@ expect news_of("@.T123X", "", 'g').ends_with("Gt3. The treadmill spins, and the 
 expect news_of("#B##\n@123", "", 'g').ends_with("Gt3. The herd stops the bull!")
 expect news_of("@.%.123", "g", 'R') == "No food: less trust in the gong from Gt1, Gt2 and Gt3."
 
-expect news_of("@123", "", 'f') == "Nobody had just heard a noise, so the feed teaches nothing."
+expect news_of("@123", "", 'f') == "Nobody was expecting food, so the feed teaches nothing."
 
 expect news_of("@123", "g", 'f')
   == "Food! More trust in the gong from Gt1 and Gt2. No food: less trust in the gong from Gt3."
