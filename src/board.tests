@@ -74,6 +74,11 @@ test "a noise's earshot is marked as far as it carries" {
     == [" @ {" ♪ ".repeat(steps)}{" . ".repeat(10 - steps)}"]
 }
 
+test "a noise's earshot is marked in the bull's lane too" {
+  yard = Plan { map: "B....\n....@", bull_faces: :right }.build()
+  expect top_row(yard, :small, 5, :pail) == ["→B→ → ♪→ ♪→ ♪→ "]
+}
+
 test "showing earshot hides nothing but grass" {
   (tile, scale) = (each(Tile.all), each(Scale.all))
   expect (look_of(tile, scale, :pail) == look_of(tile, scale)) == (tile is not :grass)
