@@ -5,13 +5,14 @@ import ./helpers { after }
 import ./mind { Mind }
 import ./plan { Plan }
 
+fn frame_of(yard: Yard, scale: Scale, previewed: Sound?) -> Frame {
+  var session = ui.Session.new((grid.width * scale.columns, grid.height * scale.rows))
+  session.render((edit provider) => with ui.View = edit provider { show(yard, scale, previewed) })
+}
+
 // Returns the text of the first `spots` spots of the top row, as it would look without color.
 fn top_row(yard: Yard, scale: Scale, spots: Size, previewed: Sound? = none) -> List<Text> {
-  var session = ui.Session.new((grid.width * scale.columns, grid.height * scale.rows))
-  drawn = session
-    .render((edit provider) => with ui.View = edit provider { show(yard, scale, previewed) })
-    .text()
-  drawn.lines()[..scale.rows].map(line => {
+  frame_of(yard, scale, previewed).text().lines()[..scale.rows].map(line => {
     line.char_list()[..spots * scale.columns].map(symbol => "{symbol}").join("")
   })
 }
@@ -82,4 +83,19 @@ test "a noise's earshot is marked in the bull's lane too" {
 test "showing earshot hides nothing but grass" {
   (tile, scale) = (each(Tile.all), each(Scale.all))
   expect (look_of(tile, scale, :pail) == look_of(tile, scale)) == (tile is not :grass)
+}
+
+test "any ground shows whether it's in earshot, and still shows whether it's in the bull's lane" {
+  (tile, scale) = (each(Tile.all), each(Scale.all))
+  var styles = List<tui.Style>(), texts = Set<List<Text>>()
+  for facing in [Direction.left, Direction.right] {
+    yard = Plan { map: "{tile.symbol}B\n...@", bull_faces: facing }.build()
+    for sound in [Sound.whistle, Sound.pail] {
+      styles.push_unique(frame_of(yard, scale, sound).runs()[0][0].style)
+      texts.add(top_row(yard, scale, 1, sound))
+    }
+  }
+
+  expect styles.size == if tile.is_open() { 4 } else { 2 }
+  expect texts.size == if tile is :grass { 4 } else { 1 }
 }
