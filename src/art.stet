@@ -17,6 +17,8 @@ fn ink(color: u8, on: u8) -> Style { Style { color: :numbered(color), background
 
 const turf: u8 = 22
 const earth: u8 = 58
+const shade: u8 = 234  // beyond earshot
+const danger: u8 = 203
 
 fn sprite(small: Str, top: Str, bottom: Str, style: Style) -> Sprite {
   Sprite { small, large: [top, bottom], style }
@@ -46,7 +48,7 @@ fn marked(mark: Str, style: Style) -> Sprite { sprite(" {mark} ", "     ", "  {m
 
 // A tile while the player is looking at how far a noise would carry.
 pub fn listening(kind: Tile, is_in_earshot: Bool) -> Sprite {
-  if not is_in_earshot { return Sprite { ..tile(kind), style: ink(240, 234) } }
+  if not is_in_earshot { return Sprite { ..tile(kind), style: ink(240, shade) } }
   if kind is :grass { marked("♪", ink(113, turf)) } else { tile(kind) }
 }
 
@@ -101,8 +103,15 @@ pub fn bull(facing: Direction) -> Sprite {
 
 // A tile in the bull's lane.
 pub fn lane(kind: Tile, facing: Direction) -> Sprite {
-  style = ink(203, 52)
+  style = ink(danger, 52)
   if kind is :grass { marked(arrow(facing), style) } else { Sprite { ..tile(kind), style } }
+}
+
+// A tile in the bull's lane, while the player is looking at how far a noise would carry.
+pub fn listening_lane(kind: Tile, facing: Direction, is_in_earshot: Bool) -> Sprite {
+  (plain, way) = (lane(kind, facing), arrow(facing))
+  if not is_in_earshot { return Sprite { ..plain, style: ink(danger, shade) } }
+  if kind is :grass { sprite("♪{way} ", "     ", " ♪{way}  ", plain.style) } else { plain }
 }
 
 test "every sprite fills its spot exactly" {
@@ -110,6 +119,7 @@ test "every sprite fills its spot exactly" {
   for drawn in [
     tile(ground),
     lane(ground, :up),
+    listening_lane(ground, :up, true),
     cook(),
     bull(:up),
     animal(kind, 8),

@@ -36,7 +36,11 @@ fn figure_at(yard: Yard, spot: Spot) -> Sprite? {
 
 fn ground_at(yard: Yard, spot: Spot, lane: [Spot], previewed: Sound?) -> Sprite {
   tile = yard.ground.at(spot)
-  if yard.bull is some(bull) and lane.has(spot) { return art.lane(tile, bull.facing) }
+  if yard.bull is some(bull) and lane.has(spot) {
+    sound = previewed else return art.lane(tile, bull.facing)
+    return art.listening_lane(tile, bull.facing, yard.is_in_earshot(spot, sound))
+  }
+
   sound = previewed else return art.tile(tile)
   art.listening(tile, yard.is_in_earshot(spot, sound))
 }
