@@ -201,6 +201,11 @@ test "the ledger of every yard fits in 33 by 8" {
   }
 }
 
+test "the notice about a small terminal doesn't take an animal's row" {
+  var player = Player(9, (40, 7))
+  expect shown_trusts(player.screen(), :pig, 5) == [3, 0, 0]
+}
+
 test "the menu lists every yard, and Enter starts the chosen one" {
   var player = Player()
   listed = player.press("\x1b")
