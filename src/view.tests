@@ -206,6 +206,17 @@ test "the notice about a small terminal doesn't take an animal's row" {
   expect shown_trusts(player.screen(), :pig, 5) == [3, 0, 0]
 }
 
+test "every trust is shown in any terminal with room for the heading and a row for each animal" {
+  level = each(0, 2, 4, 9)  // one yard for each number of animals
+  animals = levels[level].start().animals
+  var player = Player(level, (each(28, 33, 38, 79, 80, 110), each(animals.size + 1..=34)))
+  screen = player.screen()
+  for index, animal in animals {
+    trusts = Sound.all.map(sound => Int(animal.mind.trust(sound)))
+    expect shown_trusts(screen, animal.kind, index) == trusts
+  }
+}
+
 test "the menu lists every yard, and Enter starts the chosen one" {
   var player = Player()
   listed = player.press("\x1b")
