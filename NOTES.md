@@ -30,5 +30,5 @@
 - The bull charges at most once for each move. If he turns round to face the cook, she has one move to leave his lane.
 - The yard is lost if the bull reaches the supper, the cook or an animal that isn't in a herd, even on the move that pens the last animal.
 - A key that's pressed during a rush or a charge skips to the end of it, and then counts as usual.
-- In a terminal smaller than 80 by 24, only the trust ledger is shown. Below 33 by 8, that may be cut off too.
+- In a terminal smaller than 80 by 24, only the trust ledger is shown. Its numbers need 28 columns, and a row for the heading and for each animal, which is 7 at most.
 - A restart can be undone. Choosing the yard in play from the menu carries on with it, unless it's won, and choosing another drops its moves.

@@ -8,8 +8,11 @@ import ./yard { Yard }
 
 pub const width = 33
 
+const rows_of_text = 3  // the heading, and the key to the marks
+
 pub fn show(yard: Yard) {
-  ui.column(width: :fixed(width), () => {
+  // The height is fixed so that in a short terminal, whatever is below gives way first.
+  ui.column(width: :fixed(width), height: :fixed(yard.animals.size + rows_of_text), () => {
     ui.label("Trust      gong whistle pail", style: Style { bold: true })
     for index, animal in yard.animals { ui.styled_text(row(yard, animal, index), wraps: false) }
     ui.label("[n] will follow  ? expects food", style: Style { dim: true })
