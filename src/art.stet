@@ -12,7 +12,7 @@ pub table Scale | columns: Size | rows: Size {
 
 pub data Sprite { small: Text, large: [Text; 2], style: Style }
 
-// The numbers are from the terminal's palette of 256 colors.
+// The numbers are from the terminal's palette of 256 colors. One with only 16 gets the nearest.
 fn ink(color: u8, on: u8) -> Style { Style { color: :numbered(color), background: :numbered(on) } }
 
 const turf: u8 = 22
@@ -25,14 +25,14 @@ fn sprite(small: Str, top: Str, bottom: Str, style: Style) -> Sprite {
 }
 
 pub table tile(kind: Tile) -> Sprite {
-  :grass       => sprite(` . `, `     `, `  .  `, ink(34, turf))
+  :grass       => sprite(` . `, `     `, `  .  `, ink(40, turf))
   :fence       => sprite(`###`, `═╪═╪═`, `═╪═╪═`, ink(137, 94))
   :shut_gate   => sprite(`[+]`, `[\ /]`, `[/ \]`, ink(16, 179))
   :open_gate   => sprite(`[ ]`, `[   ]`, `[   ]`, ink(179, earth))
   :supper      => sprite(`\_/`, ` ))) `, `\___/`, ink(160, 231))
   :goat_pen    => sprite(` gt`, `     `, ` goat`, ink(222, earth))
   :goose_pen   => sprite(` gs`, `     `, `goose`, ink(153, 60))
-  :pig_pen     => sprite(` pg`, `     `, ` pig `, ink(218, 95))
+  :pig_pen     => sprite(` pg`, `     `, ` pig `, ink(219, 96))
   :hedge       => sprite(`%%%`, `%%%%%`, `%%%%%`, ink(22, 70))
   :flat_hedge  => sprite(`,.,`, `     `, `,.,.,`, ink(70, turf))
   :stile       => sprite(`=H=`, ` |-| `, ` |-| `, ink(230, 94))
@@ -68,7 +68,7 @@ pub fn tag(kind: Kind, index: Size) -> Text { "{initials(kind)}{index + 1}" }
 pub table coat(kind: Kind) -> Style {
   :goat  => ink(16, 222)
   :goose => ink(16, 195)
-  :pig   => ink(16, 218)
+  :pig   => ink(16, 219)
 }
 
 // The top row leaves room for the animal's number.
