@@ -154,6 +154,10 @@ spec fn keeps_ordinary_gates(was: Ground, now: Ground) -> Bool {
   }
 }
 
+spec fn keeps_minds(was: [Animal], now: [Animal]) -> Bool {
+  now.size == was.size and every i in 0..now.size { now[i].mind == was[i].mind }
+}
+
 // Those who answered the call.
 spec fn runners(animals: [Animal]) -> [Animal] {
   animals.filter(animal => has_heard_favorite(animal.mind))

@@ -43,6 +43,12 @@ pub type Yard {
   claim every method { keeps_fixtures(old @ground, @ground) }
   claim every pub method except [play] { keeps_ordinary_gates(old @ground, @ground) }
 
+  // Only the cook's move teaches an animal anything, moves her, uses feed or counts a noise.
+  claim every pub method except [play] { keeps_minds(old @animals, @animals) }
+  claim every pub method except [play] {
+    @cook == old @cook and @scoops == old @scoops and @noises == old @noises
+  }
+
   // No two share a spot, and each keeps to the ground that its kind can cross, or else is in the
   // supper.
   claim are_apart(@animals) and every animal in @animals { @bull?.at != animal.at }

@@ -305,3 +305,20 @@ test "in any yard, called animals run as far as they can, keep apart and come to
     }
   }
 }
+
+// The claims about steps and gates are about one beat, so they don't cover skipping ahead.
+test "in any yard, skipping to the end gives the same yard as watching each beat" (
+  tiles: List<(Cell, Tile)>,
+  stock: List<Stock>,
+  bull: (Cell, Direction)?,
+  moves: List<Move>,
+) {
+  var watched = crowded_yard(tiles, stock, bull)
+  for move in moves {
+    watched.play(move) catch _ { continue }
+    var skipped = copy watched
+    skipped.settle()
+    while watched.is_in_motion() { watched.beat() }
+    expect skipped == watched
+  }
+}
