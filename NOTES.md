@@ -29,6 +29,6 @@
 - The bull charges after the rush has ended. He turns round at anything that isn't open ground, and stays put, still facing them, in front of a herd. Animals that are only standing there count toward that herd.
 - The bull charges at most once for each move. If he turns round to face the cook, she has one move to leave his lane.
 - The yard is lost if the bull reaches the supper, the cook or an animal that isn't in a herd, even on the move that pens the last animal.
-- A key that's pressed during a rush or a charge skips to the end of it, and then counts as usual.
+- A key that's pressed during a rush or a charge skips to the end of it, and then counts as usual. But `e`, `h` and `?` only change what's shown, and let it run on.
 - In a terminal smaller than 80 by 24, only the trust ledger is shown. Its numbers need 28 columns, and a row for the heading and for each animal, which is 7 at most.
 - A restart can be undone. Choosing the yard in play from the menu carries on with it, unless it's won, and choosing another drops its moves.

@@ -113,6 +113,12 @@ test "typing ahead of a rush gives the same yard as waiting for it" {
   expect patient.press("f") == screen_after("UUUwf")
 }
 
+test "a key that only changes what's shown lets a rush run on" {
+  var player = Player()
+  _ = player.press("UUUw{each("e", "h", "?")}")
+  expect player.state.app.yard.is_in_motion()
+}
+
 test "the news tells of lessons, losses and wins" {
   expect screen_after("gf").contains("More trust in the gong from Pg1 and Pg2")
   expect screen_after("gfUUURRRRRDDDgR").contains("supper is ruined")
