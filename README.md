@@ -33,13 +33,13 @@ It needs a terminal of 80 by 24, and draws the animals as pictures from 110 by 3
 
 - **Learning.** An animal that hears a noise, and eats on your very next move, gains 3 trust in it, up to 9. If it doesn't eat, it loses 1.
 - **Running.** An animal that hears the noise it trusts most runs at you. It closes its longer gap first, and never looks for a way round. Geese swim, and goats climb rocks.
-- **Herds.** Three animals who touch are a herd, and a pig counts as two. A herd can flatten a hedge, turn a treadmill or block the bull.
-- **The bull** charges down his lane when he hears a noise or you stand in it.
+- **Herds.** Three animals who touch are a herd, and a pig counts as two. A herd that answers your call can flatten a hedge or turn a treadmill, and any herd blocks the bull.
+- **The bull** charges down his lane when he hears a noise or your move leaves you in it.
 
 ## What's proved
 
 These hold for any yard and any moves:
-- **Learning.** An animal hears just the noises that carry to it. Its trust changes only in the noise that it has just heard: up if it gets feed, and down if it doesn't. It gets feed just when it's beside the cook, or 2 steps away with ground between that its kind can cross. So never through a fence, a hedge or a shut gate.
+- **Learning.** An animal hears just the noises that carry to it. Its trust changes only at the cook's move, and only in the noise that it has just heard: up if it gets feed, and down if it doesn't. It gets feed just when it's beside the cook, or 2 steps away with ground between that its kind can cross. So never through a fence, a hedge or a shut gate.
 - **Running.** An animal moves only when it has just heard a noise that it trusts most, and only toward the cook. A rush goes on until no called animal has a step left to take, or the supper is ruined. Animals keep apart, only geese swim, only goats climb rocks, and none climbs a stile.
 - **Gates.** Animals and the bull move one step at a time, never into a shut gate, and no gate shuts on them. Only the cook opens or shuts an ordinary gate. Mill gates rise just when a herd of called animals has one of its own on a treadmill, and then stay up. So nobody passes through a shut gate.
 - **The ground.** Nothing else changes, except that a hedge falls under a called animal that runs into it. The supper, the fences and the pens stay where they are.
@@ -56,9 +56,10 @@ The proofs stop at the rules of play and undo. They say nothing about the keys o
 
 - That every yard can be won in par. Par is the best known, and you may beat it.
 - Who steps first in a crowd. It's proved that the step chosen for an animal closes its longer gap if it can, and enters a hedge only with a herd of called animals. That the rush then takes those steps, nearest animal first, is tested against a plain model.
+- That skipping a rush or a charge with a key gives the same yard as watching it. The rules for running, gates and the bull are proved of each step.
 - That a map becomes the yard that it shows.
 - That each key makes its own move, that a move made during a rush can be undone, that a restart goes back to the start, and the best scores.
-- The screen: that every animal's trust is always shown, that the ledger's marks are true, that no two things in the yard look alike without color, the legend and the news. Colors aren't tested.
+- The screen: that every animal's trust is shown in any terminal from 28 by 7, that the ledger's marks are true, that no two things in the yard look alike without color, the earshot, the legend and the news. Of the colors, only that nothing in the yard has the color of its own background, that only the bull and his lane are on red, and that earshot changes them.
 
 ## What's checked at run time
 
