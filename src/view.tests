@@ -127,6 +127,43 @@ test "the news tells of lessons, losses and wins" {
   expect player.wait(30).contains("That took 4 noises, which is par.")
 }
 
+// Returns the screen as one line, so that a sentence can be found however it's wrapped.
+fn unwrapped(screen: Str) -> Text { screen.words().list().join(" ") }
+
+test "the news of a scoop names each animal that was expecting food" {
+  (level, keys, sentences): (LevelIndex, Str, List<Text>) = each(
+    (0, "gf", ["The feed didn't reach Gt1 and Gt2."]),
+    (0, "Rgf", ["Food! More trust in the gong from Gt2.", "The feed didn't reach Gt1."]),
+    (
+      9,
+      "UUwfwfwf",
+      [
+        "Food, but trust in the whistle is already 9 for Gt1 and Gt2.",
+        "The feed didn't reach Gs3.",
+      ],
+    ),
+    (
+      9,
+      "UUgf",
+      [
+        "Food! More trust in the gong from Gt1 and Gt2.",
+        "No food: less trust in the gong from Pg5.",
+        "The feed didn't reach Gs3 and Gs4.",
+      ],
+    ),
+  )
+  var player = Player(level)
+  screen = player.press(keys)
+  expect latest_news(player.state.app) == sentences.join(" ")
+  expect unwrapped(screen).contains(sentences.join(" "))
+}
+
+test "a step after a noise that nobody trusts is no news" {
+  var player = Player(0)
+  _ = player.press("gR")
+  expect latest_news(player.state.app) == ""
+}
+
 test "the heading counts the feed that's left and the noises made" {
   var player = Player(9)
   expect player.screen().contains("Feed ●●●●   Noises 0 (par 9)")
