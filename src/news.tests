@@ -1,5 +1,5 @@
 import ./helpers { after, move_for }
-import ./mind { Mind }
+import ./mind { Mind, Trust }
 import ./plan { Plan }
 
 // Returns the news of the `final` move, for three goats who trust the gong a little.
@@ -42,4 +42,58 @@ test "the news only says that nobody heard a noise if it stirred nobody" {
 
   of_feed = report(called, :feed, after(called, "f"))
   expect not (is_stirred and of_feed.contains("Nobody") and of_feed.contains("hear"))
+}
+
+// Returns each sentence that names this animal, without the names.
+fn said_of(tag: Str, news: Str) -> List<Text> {
+  news.split('.')
+    .filter(sentence => sentence.contains(tag))
+    .map(sentence => { Text(sentence.cut_text("Gt").0.trim()) })
+}
+
+test "a scoop's news is true of all who expected food, and a step's only tells of lost trust" (
+  trusts: [Trust; 6],
+) {
+  for (letter, sound) in [("g", Sound.gong), ("w", Sound.whistle), ("p", Sound.pail)] {
+    // Two goats are in reach of the feed, one only if it comes, and the rest are fenced off.
+    start = Plan {
+      map: "1@2#3.#4...5\n....#\n..6.#",
+      animals: trusts.map(trust => (:goat, Mind(trust, trust, trust))),
+      scoops: 1,
+    }.build()
+
+    called = after(start, letter)
+    of_scoop = report(called, :feed, after(called, "f"))
+    of_step = report(called, :walk(:down), after(called, "D"))
+    faded = "No food: less trust in the {sound.name} from"
+    for index, goat in called.animals {
+      (tag, is_expecting) = (art.tag(:goat, index), goat.mind.heard is not none)
+      truth: List<Text> = match (is_expecting, called.can_reach_feed(goat), trusts[index]) {
+        (false, _, _) => []
+        (true, true, 9) => ["Food, but trust in the {sound.name} is already 9 for"]
+        (true, true, _) => ["Food! More trust in the {sound.name} from"]
+        (true, false, 0) => ["The feed didn't reach"]
+        (true, false, _) => [faded]
+      }
+
+      expect said_of(tag, of_scoop) == truth
+      expect said_of(tag, of_step) == if is_expecting and trusts[index] > 0 { [faded] } else { [] }
+    }
+  }
+}
+
+test "the news of a scoop goes from those who gained to those it didn't reach" {
+  start = Plan {
+    map: "12#3@4",
+    animals: [0, 1, 9, 8].map(trust => (:goat, Mind(gong: trust))),
+    scoops: 1,
+  }.build()
+
+  expect report(after(start, "g"), :feed, after(start, "gf"))
+    == [
+      "Food! More trust in the gong from Gt4.",
+      "Food, but trust in the gong is already 9 for Gt3.",
+      "No food: less trust in the gong from Gt2.",
+      "The feed didn't reach Gt1.",
+    ].join(" ")
 }
