@@ -1,7 +1,7 @@
 # Notes
 
 ## Open questions about the spec
-None.
+- **Should the news of a scoop stay up if that scoop loses the yard?** Feeding in the bull's lane rouses him. The scoop's news shows while he charges, and then the news of the loss replaces it, as it does any move's. Showing both could take a fourth row.
 
 ## Rules that must always hold
 1. An animal learns only from a sound that it was close enough to hear, and food that it actually got. A sound that brings it nothing fades.
@@ -13,6 +13,7 @@ None.
 7. The supper, the fences and the pens stay where they are. Only gates and hedges ever change.
 8. I walk a step at a time, on open ground or a stile, and only work the gates beside me.
 9. The screen tells me the truth: each key does what it says, the ledger's marks match what each animal trusts, can hear and can reach, and an open gate never looks shut.
+10. The news of a scoop tells the truth about every animal that was expecting food.
 
 ## Other rules
 - The cook can share a spot with an animal, so a herd never traps her.
@@ -28,6 +29,7 @@ None.
 - The bull charges at most once for each move. So if he turns round to face the cook, he waits a move.
 - A pen's gate needn't be shut to win.
 - The yard is lost if the bull reaches the supper, the cook or an animal that isn't in a herd, even on the move that pens the last animal.
+- The news of a scoop names each animal that was expecting food, once: first those who gained trust, then those who ate but were already at 9, those who lost trust, and those who got nothing and stayed at 0. After any other move, it leaves out those who stayed at 0.
 - A key that's pressed during a rush or a charge skips to the end of it, and then counts as usual. But `e`, `h` and `?` only change what's shown, and let it run on.
 - In a terminal smaller than 80 by 24, only the trust ledger is shown, and the keys still work. The ledger's numbers need 28 columns, and a row for the heading and for each animal, which is 7 at most.
 - A restart can be undone. Choosing the yard in play from the menu carries on with it, unless it's won, and choosing another drops its moves.

@@ -1,8 +1,11 @@
 // Tells the player what a move did, and above all who learned what.
 import ./animal { Animal }
 import ./art
-import ./mind { Sound }
+import ./mind { Mind, Sound, max_trust }
 import ./yard { Feat, Mishap, Move, Refusal, Yard }
+
+// What came of a noise for an animal that heard it, in the order that the news tells them.
+type Lesson = gained | already_full | faded | out_of_reach
 
 pub table explain(refusal: Refusal) -> Str {
   :in_the_way      => "You can't walk there."
@@ -34,7 +37,7 @@ pub fn report(before: Yard, move: Move, now: Yard) -> Text {
   var sentences = List<Text>()
   if before.animals.first_where(animal => animal.mind.heard is not none)?.mind.heard
       is some(sound) {
-    sentences.append(lessons(before, now, sound))
+    sentences.append(lessons(before, move, now, sound))
   } else if move is :feed {
     sentences.push("Nobody was expecting food, so the feed teaches nothing.")
   }
@@ -47,22 +50,33 @@ pub fn report(before: Yard, move: Move, now: Yard) -> Text {
   sentences.join(" ")
 }
 
-// Says how trust in the previous move's sound has changed.
-fn lessons(before: Yard, now: Yard, sound: Sound) -> List<Text> {
-  changes = List.filled_by(
-    now.animals.size,
-    index => now.animals[index].mind.trust(sound) - before.animals[index].mind.trust(sound),
-  )
-  var sentences = List<Text>()
-  if tags_where(now, (index, _) => changes[index] > 0) is some(tags) {
-    sentences.push("Food! More trust in the {sound.name} from {tags}.")
-  }
+// Says what came of the previous move's sound.
+fn lessons(before: Yard, move: Move, now: Yard, sound: Sound) -> List<Text> {
+  Lesson.all.filter_map(lesson => {
+    tags = try tags_where(
+      now,
+      (index, animal) => lesson_of(before.animals[index].mind, move, animal.mind) == lesson,
+    )
+    tell(lesson, sound, tags)
+  })
+}
 
-  if tags_where(now, (index, _) => changes[index] < 0) is some(tags) {
-    sentences.push("No food: less trust in the {sound.name} from {tags}.")
-  }
+// Returns none if there's nothing to say about this animal.
+fn lesson_of(was: Mind, move: Move, now: Mind) -> Lesson? {
+  sound = try was.heard
+  if now.trust(sound) > was.trust(sound) { return :gained }
+  if now.trust(sound) < was.trust(sound) { return :faded }
+  if move is not :feed { return none }
+  if now.trust(sound) == max_trust { :already_full } else { :out_of_reach }
+}
 
-  sentences
+fn tell(lesson: Lesson, sound: Sound, tags: Str) -> Text {
+  match lesson {
+    :gained => "Food! More trust in the {sound.name} from {tags}."
+    :already_full => "Food, but trust in the {sound.name} is already {max_trust} for {tags}."
+    :faded => "No food: less trust in the {sound.name} from {tags}."
+    :out_of_reach => "The feed didn't reach {tags}."
+  }
 }
 
 fn answer(before: Yard, now: Yard, sound: Sound) -> Text {
@@ -86,4 +100,37 @@ fn tags_where(yard: Yard, is_wanted: fn(Size, Animal) -> Bool) -> Text? {
 
   final = try tags.pop()
   if tags.is_empty() { final } else { "{tags.join(", ")} and {final}" }
+}
+
+// After a scoop, just those who expected food have a lesson, and it's true of what they ate and of
+// their trust.
+pub proof fn scoop_is_told_truly(before: Yard) {
+  claim if after_scoop(before) is some(fed) {
+    every i in 0..before.animals.size {
+      (was, now) = (before.animals[i], fed.animals[i])
+      is_true_of(
+        lesson_of(was.mind, :feed, now.mind),
+        was.mind,
+        before.can_reach_feed(was),
+        now.mind,
+      )
+    }
+  }
+}
+
+// This is only for the claim, but a spec function can't assume that `play` returns.
+fn after_scoop(take yard: Yard) -> Yard? {
+  yard.play(:feed) catch _ { return none }
+  yard
+}
+
+spec fn is_true_of(lesson: Lesson?, was: Mind, has_eaten: Bool, now: Mind) -> Bool {
+  sound = was.heard else return lesson is none
+  match lesson {
+    some(:gained) => has_eaten and was.trust(sound) < now.trust(sound)
+    some(:already_full) => has_eaten and was.trust(sound) == 9 and now.trust(sound) == 9
+    some(:faded) => not has_eaten and was.trust(sound) > now.trust(sound)
+    some(:out_of_reach) => not has_eaten and was.trust(sound) == 0 and now.trust(sound) == 0
+    none => false
+  }
 }
