@@ -260,6 +260,38 @@ test "every trust is shown in any terminal with room for the heading and a row f
   }
 }
 
+// Returns the ledger's row for the bull, if it's just below the last animal's.
+fn Player.bull_row(edit self) -> Text? {
+  screen = @screen()
+  lines = screen.lines()
+  heading = try lines.find_where(line => line.contains("Trust      gong"))
+  line = try lines.get(heading + @state.app.yard.animals.size + 1)
+  marks = try line.cut_text("Bull").1
+  "Bull{marks.trim_suffix("…").trim_end()}"
+}
+
+test "the bull's row marks the noises that would reach him" {
+  (level, keys, expected) = each(
+    (8, "", "Bull      ♪"),
+    (8, "L", "Bull      ♪"),
+    (8, "UR", "Bull      ♪"),
+    (8, "LD", "Bull"),
+    (8, "URR", "Bull      ♪     ♪"),
+    (8, "URRUU", "Bull      ♪     ♪     ♪"),
+    (7, "UUUU", "Bull      ♪     ♪     ♪"),
+    (7, "UUUUp", "Bull      ♪"),
+    (7, "UUUUpu", "Bull      ♪     ♪     ♪"),
+  )
+  var player = Player(level)
+  _ = player.press(keys)
+  _ = player.wait(30)
+  expect player.bull_row() == expected
+}
+
+const bull_rule = "He charges when he hears a noise, or your move leaves you in his lane."
+
+test "the rules say when the bull charges" { expect screen_after("?").contains(bull_rule) }
+
 test "the menu lists every yard, and Enter starts the chosen one" {
   var player = Player()
   listed = player.press("\x1b")
