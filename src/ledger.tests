@@ -4,11 +4,13 @@ import ./helpers { after }
 import ./mind { Mind, Trust }
 import ./plan { Plan }
 
-// Returns the animals' rows, without the heading or the key below them.
+// Returns the rows between the heading and the key.
 fn rows_of(yard: Yard) -> List<Text> {
   var session = ui.Session.new((width, 12))
   drawn = session.render((edit provider) => with ui.View = edit provider { show(yard) }).text()
-  drawn.lines()[1..yard.animals.size + 1].map(line => Text(line.trim_end()))
+  lines = drawn.lines()
+  key = lines.find_where(line => line.starts_with("[n]")) else panic("the ledger has a key")
+  lines[1..key].map(line => Text(line.trim_end()))
 }
 
 fn lone(kind: Kind, mind: Mind, map: Str) -> Yard {
@@ -108,4 +110,21 @@ test "the brackets foretell who comes, whatever an animal trusts" (
     has_come = after(yard, letter).animals[0].at != yard.animals[0].at
     expect cells[index + 1].has('[') == has_come
   }
+}
+
+test "a yard with no bull has no row for him" {
+  expect rows_of(lone(:goat, Mind(), "@1")).size == 1
+}
+
+test "a note in the bull's row foretells just the noises that he charges at" {
+  (across, down) = (each(0..=10), each(0..=6))
+
+  // He faces a fence, so only a noise can rouse him, and then he turns round.
+  map = "#\nB\n{"#\n".repeat(down)}{"#".repeat(across)}@1"
+  yard = Plan { map, animals: [(:goat, Mind(1, 1, 1))], bull_faces: :up }.build()
+  cells = ["g", "w", "p"].map(letter => {
+    if after(yard, letter).bull != yard.bull { "♪     " } else { "      " }
+  })
+
+  expect rows_of(yard)[1..] == ["Bull      {cells.join("")}".trim_end()]
 }

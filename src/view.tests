@@ -288,6 +288,20 @@ test "the bull's row marks the noises that would reach him" {
   expect player.bull_row() == expected
 }
 
+test "the bull's row is shown in any terminal with room for it, and never takes an animal's" {
+  level = each(7, 8, 9)
+  animals = levels[level].start().animals
+  rows = each(animals.size + 1..=34)
+  var player = Player(level, (each(28, 33, 79, 80, 110), rows))
+  expect player.bull_row() == if rows > animals.size + 1 { some("Bull      ♪") } else { none }
+
+  screen = player.screen()
+  for index, animal in animals {
+    trusts = Sound.all.map(sound => Int(animal.mind.trust(sound)))
+    expect shown_trusts(screen, animal.kind, index) == trusts
+  }
+}
+
 const bull_rule = "He charges when he hears a noise, or your move leaves you in his lane."
 
 test "the rules say when the bull charges" { expect screen_after("?").contains(bull_rule) }
