@@ -14,6 +14,7 @@
 8. I walk a step at a time, on open ground or a stile, and only work the gates beside me.
 9. The screen tells me the truth: each key does what it says, the ledger's marks match what each animal trusts, can hear and can reach, and an open gate never looks shut.
 10. The news of a scoop tells the truth about every animal that was expecting food.
+11. The bull's row has ♪ under a noise just when he would hear it, and never pushes an animal's trust off the screen.
 
 ## Other rules
 - The cook can share a spot with an animal, so a herd never traps her.
@@ -31,6 +32,7 @@
 - The yard is lost if the bull reaches the supper, the cook or an animal that isn't in a herd, even on the move that pens the last animal.
 - The news of a scoop names each animal that was expecting food, once: first those who gained trust, then those who ate but were already at 9, those who lost trust, and those who got nothing and stayed at 0. After any other move, it leaves out those who stayed at 0.
 - A key that's pressed during a rush or a charge skips to the end of it, and then counts as usual. But `e`, `h` and `?` only change what's shown, and let it run on.
-- In a terminal smaller than 80 by 24, only the trust ledger is shown, and the keys still work. The ledger's numbers need 28 columns, and a row for the heading and for each animal, which is 7 at most.
+- In a terminal smaller than 80 by 24, only the trust ledger is shown, and the keys still work. The ledger's numbers need 28 columns, and a row for the heading and for each animal, which is 7 at most. The bull's row needs one more, and gives way before any animal's.
+- The bull's row goes by where he is now, as an animal's does, so it changes as he charges.
 - A restart can be undone. Choosing the yard in play from the menu carries on with it, unless it's won, and choosing another drops its moves.
 - Progress isn't kept between runs yet. The owner wants it kept, but has left that for another ticket.

@@ -15,8 +15,9 @@ It needs a terminal of 80 by 24, and draws the animals as pictures from 110 by 3
 ### . Gs3 @ Gt1Gt2 . %%% .  .  ↓  .  . \_/###  Gs4 goose ♪ 0   ♪ 0 ? ♪ 0
 ###Gs4 .  .  .  .  . =H= .  .  ↓ ############  Pg5 pig    [3]    0     0
 ############ . (O) . %%% .  .  ↓ [+] pg pg###  Pg6 pig    [3]    0     0
-### gt gt|X| .  .  . %%% .  .  ↓ ### pg pg###  [n] will follow  ? expects food
-#############################################  ♪ in earshot  * in reach of feed
+### gt gt|X| .  .  . %%% .  .  ↓ ### pg pg###  Bull
+#############################################  [n] will follow  ? expects food
+                                               ♪ in earshot  * in reach of feed
 ```
 
 ## How to play
@@ -34,7 +35,7 @@ It needs a terminal of 80 by 24, and draws the animals as pictures from 110 by 3
 - **Learning.** An animal that hears a noise, and eats on your very next move, gains 3 trust in it, up to 9. If it doesn't eat, it loses 1.
 - **Running.** An animal that hears the noise it trusts most runs at you. It closes its longer gap first, and never looks for a way round. Geese swim, and goats climb rocks.
 - **Herds.** Three animals who touch are a herd, and a pig counts as two. A herd that answers your call can flatten a hedge or turn a treadmill, and any herd blocks the bull.
-- **The bull** charges down his lane when he hears a noise or your move leaves you in it.
+- **The bull** charges down his lane when he hears a noise or your move leaves you in it. His row in the ledger has ♪ under each noise that would reach him.
 
 ## What's proved
 

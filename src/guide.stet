@@ -6,19 +6,18 @@ import ./ground { Tile }
 import ./mind { Sound, max_trust, trust_gained, trust_lost }
 import ./yard { Yard }
 
-// At 80 columns, these just fit between the yard and the keys.
+// At 80 by 24, these just fit under the tallest ledger, which is a row taller than the yard.
 pub fn show_rules() {
   earshots = Sound.all.map(sound => "{sound.name} {sound.earshot}").join(", ")
   for rule in [
-    "HEAR   Steps that a noise carries, through anything: {earshots}.",
-    "LEARN  Feed with your very next move, and each animal that heard the noise",
-    "       and is within 2 steps of the feed gains {trust_gained} trust in it, up to {max_trust}.",
-    "FORGET Any other animal that heard the noise loses {trust_lost} trust in it.",
-    "RUN    An animal runs to the noise that it trusts most (any of them, in a tie).",
-    "       It closes its longer gap to you first, and stops when it can't gain.",
-    "HERD   Three who touch are a herd, and a pig counts as two. A herd can flatten",
-    "       a hedge, turn a treadmill or stop the bull.",
-    "WIN    Have every kind in its own pen, with nobody in the supper.",
+    "HEAR  Steps that a noise carries, through anything: {earshots}.",
+    "LEARN Feed reaches 2 steps. An animal that hears a noise, and eats on your very",
+    "      next move, gains {trust_gained} trust in it, up to {max_trust}. If it gets no food, it loses {trust_lost}.",
+    "RUN   An animal runs to the noise that it trusts most (any of them, in a tie).",
+    "      It closes its longer gap to you first, and stops when it can't gain.",
+    "HERD  3 who touch (a pig is 2) flatten hedges, turn treadmills or stop the bull.",
+    "BULL  He charges when he hears a noise, or your move leaves you in his lane.",
+    "WIN   Have every kind in its own pen, with nobody in the supper.",
   ] {
     ui.label(rule)
   }

@@ -213,6 +213,14 @@ fn shown_trusts(screen: Str, kind: Kind, index: Size) -> List<Int> {
   rest.cut('\n').0.char_list().filter_map(symbol => symbol.to_digit(10).map(digit => Int(digit)))
 }
 
+fn expect_every_trust(edit player: Player) {
+  screen = player.screen()
+  for index, animal in player.state.app.yard.animals {
+    trusts = Sound.all.map(sound => Int(animal.mind.trust(sound)))
+    expect shown_trusts(screen, animal.kind, index) == trusts
+  }
+}
+
 test "every trust is on the screen, whatever is pressed" (
   level: LevelIndex,
   choices: List<u8>,
@@ -237,11 +245,7 @@ test "every trust is on the screen, whatever is pressed" (
 
 test "the ledger of every yard fits in 33 by 8" {
   var player = Player(each(0..levels.size), (33, 8))
-  screen = player.screen()
-  for index, animal in player.state.app.yard.animals {
-    trusts = Sound.all.map(sound => Int(animal.mind.trust(sound)))
-    expect shown_trusts(screen, animal.kind, index) == trusts
-  }
+  expect_every_trust(edit player)
 }
 
 test "the notice about a small terminal doesn't take an animal's row" {
@@ -253,11 +257,7 @@ test "every trust is shown in any terminal with room for the heading and a row f
   level = each(0, 2, 4, 9)  // one yard for each number of animals
   animals = levels[level].start().animals
   var player = Player(level, (each(28, 33, 38, 79, 80, 110), each(animals.size + 1..=34)))
-  screen = player.screen()
-  for index, animal in animals {
-    trusts = Sound.all.map(sound => Int(animal.mind.trust(sound)))
-    expect shown_trusts(screen, animal.kind, index) == trusts
-  }
+  expect_every_trust(edit player)
 }
 
 // Returns the ledger's row for the bull, if it's just below the last animal's.
@@ -267,7 +267,7 @@ fn Player.bull_row(edit self) -> Text? {
   heading = try lines.find_where(line => line.contains("Trust      gong"))
   line = try lines.get(heading + @state.app.yard.animals.size + 1)
   marks = try line.cut_text("Bull").1
-  "Bull{marks.trim_suffix("…").trim_end()}"
+  "Bull{marks.cut_text("…").0.trim_end()}"  // An ellipsis says that rows below it were cut off.
 }
 
 test "the bull's row marks the noises that would reach him" {
@@ -295,16 +295,51 @@ test "the bull's row is shown in any terminal with room for it, and never takes 
   var player = Player(level, (each(28, 33, 79, 80, 110), rows))
   expect player.bull_row() == if rows > animals.size + 1 { some("Bull      ♪") } else { none }
 
-  screen = player.screen()
-  for index, animal in animals {
-    trusts = Sound.all.map(sound => Int(animal.mind.trust(sound)))
-    expect shown_trusts(screen, animal.kind, index) == trusts
-  }
+  expect_every_trust(edit player)
 }
 
 const bull_rule = "He charges when he hears a noise, or your move leaves you in his lane."
 
 test "the rules say when the bull charges" { expect screen_after("?").contains(bull_rule) }
+
+test "the fullest screen has the yard, the ledger, the news, the rules and the keys" {
+  (size, scale) = each(((80, 24), Scale.small), ((110, 33), Scale.large))
+  var player = Player(9, size)
+  screen = player.press("UUgf?")
+  fence = if scale is :small { "###" } else { "═╪═╪═" }
+  expect screen.count(fence.repeat(grid.width)) == 2 * scale.rows
+  expect_every_trust(edit player)
+  expect player.bull_row() == "Bull" and not screen.contains("…")
+  for wanted in [
+    "[n] will follow ? expects food",
+    "♪ in earshot * in reach of feed",
+    "Food! More trust in the gong from Gt1 and Gt2. No food: less trust in the gong from Pg5.",
+    "The feed didn't reach Gs3 and Gs4.",
+    "HEAR Steps",
+    "LEARN Feed",
+    "RUN An animal",
+    "HERD 3 who touch",
+    "BULL {bull_rule}",
+    "WIN Have every kind in its own pen, with nobody in the supper.",
+    "f feed s shut gate",
+    "Esc yards q quit",
+  ] {
+    expect unwrapped(screen).contains(wanted)
+  }
+}
+
+test "all four sentences of a scoop's news fit between the fullest ledger and the rules" {
+  var player = Player(9, each((80, 24), (110, 33)))
+  screen = unwrapped(player.press("wfUwfUUwfDDDLwf?"))
+  told = latest_news(player.state.app)
+  expect told.count(".") == 4 and screen.contains(told) and not screen.contains("…")
+}
+
+test "the fullest ledger keeps every trust at 28 by 7" {
+  var player = Player(9, (28, 7))
+  _ = player.press("UUgf?")
+  expect_every_trust(edit player)
+}
 
 test "the menu lists every yard, and Enter starts the chosen one" {
   var player = Player()
