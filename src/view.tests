@@ -350,6 +350,16 @@ test "the menu lists every yard, and Enter starts the chosen one" {
 
 test "Enter doesn't leave a yard that isn't won" { expect screen_after("\r") == screen_after("") }
 
+test "a win counts even if the player leaves during its last rush" {
+  var player = Player(0)
+  _ = player.press("RRgfRRgRRRRRRRRg")
+  _ = player.wait(each(0, 2))
+  expect player.state.app.yard.is_in_motion()
+  expect player.press("\x1b").lines().any(line => {
+    line.contains("First Day") and line.trim_end().ends_with("won with 3 noises ★")
+  })
+}
+
 test "the whole game can be played through" {
   var player = Player(0)
   for solution in solutions { _ = player.press("{solution}\r") }
