@@ -360,6 +360,28 @@ test "a win counts even if the player leaves during its last rush" {
   })
 }
 
+// Wins each of these yards, and expects the menu to go on telling the story.
+fn expect_no_ending(won: [LevelIndex]) {
+  var player = Player(0)
+  for level in won {
+    player.state.enter(level)
+    _ = player.press(solutions[level])
+  }
+
+  listed = player.press("\x1b")
+  expect listed.count("won with") == won.size
+  expect listed.contains("You're the new ranch cook")
+  expect not listed.contains("Every animal on the ranch is home")
+}
+
+test "the ending doesn't come with one yard won" { expect_no_ending([each(0..levels.size)]) }
+
+test "the ending doesn't come with any one yard left to win" {
+  var won: List<LevelIndex> = List.filled_by(levels.size, level => level)
+  _ = won.remove(each(0..levels.size))
+  expect_no_ending(won)
+}
+
 test "the whole game can be played through" {
   var player = Player(0)
   for solution in solutions { _ = player.press("{solution}\r") }
