@@ -197,6 +197,13 @@ test "h and ? swap the brief for a hint or the rules, and back" {
   expect screen_after(each("hh", "??")) == screen_after("")
 }
 
+test "the rules give every number" {
+  var player = Player(0)
+  screen = unwrapped(player.press("?"))
+  expect screen.contains("gong 9, whistle 5, pail 3.") and screen.contains("Feed reaches 2 steps.")
+  expect screen.contains("gains 3 trust in it, up to 9. If it gets no food, it loses 1.")
+}
+
 test "nothing is cut off in the smallest terminal for each scale" {
   var player = Player(each(0..levels.size), each((80, 24), (110, 33)))
   expect not player.press(each("", "h", "?e")).contains("…")
