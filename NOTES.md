@@ -1,7 +1,7 @@
 # Notes
 
 ## Open questions about the spec
-- **Should the news of a scoop stay up if that scoop loses the yard?** Feeding in the bull's lane rouses him. The scoop's news shows while he charges, and then the news of the loss replaces it, as it does any move's. Showing both could take a fourth row.
+- **Should the news of a scoop stay up if that scoop loses the yard?** Feeding in the bull's lane rouses him. The scoop's news shows while he charges, and then the news of the loss replaces it, as it does any move's. Showing both could take a fourth row. No way to lose like that is known in today's ten yards.
 
 ## Rules that must always hold
 1. An animal learns only from a sound that it was close enough to hear, and food that it actually got. A sound that brings it nothing fades.
@@ -33,6 +33,6 @@
 - The news of a scoop names each animal that was expecting food, once: first those who gained trust, then those who ate but were already at 9, those who lost trust, and those who got nothing and stayed at 0. After any other move, it leaves out those who stayed at 0.
 - A key that's pressed during a rush or a charge skips to the end of it, and then counts as usual. But `e`, `h` and `?` only change what's shown, and let it run on.
 - In a terminal smaller than 80 by 24, only the trust ledger is shown, and the keys still work. The ledger's numbers need 28 columns, and a row for the heading and for each animal, which is 7 at most. The bull's row needs one more, and gives way before any animal's.
-- The bull's row goes by where he is now, as an animal's does, so it changes as he charges.
+- The bull's row goes by where he is now, as an animal's does, so it changes as he charges. A noise that's made during a charge skips to the end of it, so it's heard from where he stops.
 - A restart can be undone. Choosing the yard in play from the menu carries on with it, unless it's won, and choosing another drops its moves.
 - Progress isn't kept between runs yet. The owner wants it kept, but has left that for another ticket.

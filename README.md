@@ -50,8 +50,9 @@ These hold for any yard and any moves:
 - Every rush and every charge ends.
 - A move is refused only if the way is blocked, there's no gate to shut, the feed is gone or it isn't her turn, and then it changes nothing. Only feeding uses feed, a scoop at a time, and only a call counts as a noise.
 - **Undo.** Each move or restart in a yard at rest saves that yard, and undo gives back the latest one saved. Only undo and choosing a yard drop any.
+- **A scoop's news** picks one of its four sentences for each animal that was expecting food, and none for any other. The one that it picks is true of whether the animal ate, and of what became of its trust. Putting that into words and on the screen is only tested.
 
-The proofs stop at the rules of play and undo. They say nothing about the keys or the screen, and they don't rule out a panic. src/promises.stet has most of the terms that they're stated in.
+The proofs stop at the rules of play, undo and that choice of sentence. They say nothing about the keys or the screen, and they don't rule out a panic. src/promises.stet has most of the terms that they're stated in.
 
 ## What's only tested
 
@@ -59,7 +60,9 @@ The proofs stop at the rules of play and undo. They say nothing about the keys o
 - Who steps first in a crowd. It's proved that the step chosen for an animal closes its longer gap if it can, and enters a hedge only with a herd of called animals. That the rush then takes those steps, nearest animal first, is tested against a plain model.
 - That skipping a rush or a charge with a key gives the same yard as watching it. The rules for running, gates and the bull are proved of each step.
 - That a map becomes the yard that it shows.
-- That each key makes its own move, that a move made during a rush can be undone, that a restart goes back to the start, and the best scores.
+- That each key makes its own move, that a move made during a rush can be undone, that a restart goes back to the start, and the best scores. That a win counts if you leave during its last rush, and that the menu's ending waits for all ten yards.
+- That the bull's row marks just the noises that he would hear, and gives way before any animal's in a short terminal.
+- That the rules under `?` give the numbers that the game plays by, and fit with everything else at 80 by 24 and 110 by 33.
 - The screen: that every animal's trust is shown in any terminal from 28 by 7, that the ledger's marks are true, that no two things in the yard look alike without color, the earshot, the legend and the news. Of the colors, only that nothing in the yard has the color of its own background, that only the bull and his lane are on red, and that earshot changes them.
 
 ## What's checked at run time
