@@ -1,7 +1,9 @@
 # Notes
 
 ## Open questions about the spec
-- **Should the news of a scoop stay up if that scoop loses the yard?** Feeding in the bull's lane rouses him. The scoop's news shows while he charges, and then the news of the loss replaces it, as it does any move's. Showing both could take a fourth row. No way to lose like that is known in today's ten yards.
+- **Should a restart that changes nothing still begin a best win afresh?** After `RL` the yard is as it started, so `r` does nothing, and the file has no way to hold it. A win that follows therefore counts the `RL` among its moves.
+- **Is a file bad if it has no `last` line, or no newline at its end?** The game never writes one, but the ticket doesn't list either as bad, so both are read. With no `last`, the menu opens on yard 1.
+- **When two games share a file, whose yard is `last`?** Each save writes the yard that its own game last entered, even if the other game has entered one since.
 
 ## Rules that must always hold
 1. An animal learns only from a sound that it was close enough to hear, and food that it actually got. A sound that brings it nothing fades.
@@ -15,6 +17,10 @@
 9. The screen tells me the truth: each key does what it says, the ledger's marks match what each animal trusts, can hear and can reach, and an open gate never looks shut.
 10. The news of a scoop tells the truth about every animal that was expecting food.
 11. The bull's row has ♪ under a noise just when he would hear it, and never pushes an animal's trust off the screen.
+12. A yard that I come back to plays and undoes exactly as if I had never left, unless I had won it.
+13. A best win really wins its yard by the rules, and only a better one replaces it.
+14. A bad file is never overwritten, and a crash never leaves half a save.
+15. A replay changes nothing that's kept.
 
 ## Other rules
 - The cook can share a spot with an animal, so a herd never traps her.
@@ -30,9 +36,19 @@
 - The bull charges at most once for each move. So if he turns round to face the cook, he waits a move.
 - A pen's gate needn't be shut to win.
 - The yard is lost if the bull reaches the supper, the cook or an animal that isn't in a herd, even on the move that pens the last animal.
-- The news of a scoop names each animal that was expecting food, once: first those who gained trust, then those who ate but were already at 9, those who lost trust, and those who got nothing and stayed at 0. After any other move, it leaves out those who stayed at 0.
+- The news of a scoop names each animal that was expecting food, once: first those who gained trust, then those who ate but were already at 9, those who lost trust, and those who got nothing and stayed at 0. After any other move, it leaves out those who stayed at 0. The news of a loss replaces a scoop's, as it does any move's.
 - A key that's pressed during a rush or a charge skips to the end of it, and then counts as usual. But `e`, `h` and `?` only change what's shown, and let it run on.
 - In a terminal smaller than 80 by 24, only the trust ledger is shown, and the keys still work. The ledger's numbers need 28 columns, and a row for the heading and for each animal, which is 7 at most. The bull's row needs one more, and gives way before any animal's.
 - The bull's row goes by where he is now, as an animal's does, so it changes as he charges. A noise that's made during a charge skips to the end of it, so it's heard from where he stops.
-- A restart can be undone. Choosing the yard in play from the menu carries on with it, unless it's won, and choosing another drops its moves.
-- Progress isn't kept between runs yet. The owner wants it kept, but has left that for another ticket.
+- A restart can be undone, even one that follows a win, so a `play` line may pass through a win.
+- A win counts as soon as its last move is pressed, and still counts if that move is undone.
+- "In play" goes by how the yard stands. One that was restarted, or walked back to its start, isn't in play, but its moves are kept and can be undone.
+- A lost yard that I come back to still says how it was lost.
+- In a replay, → and ← skip a rush as a move and undo do, and ← leaves no news. Keys that do nothing there let it run on. The menu comes back with the replayed yard selected.
+- Entering a yard is a change to save, unless it's already the one last entered. A refused move isn't, and nor is an undo or a restart that does nothing.
+- If two games' wins tie, the one that's already in the file stays.
+- If the file is removed during play, the next save has every best win that the game knows, but only the `play` lines that it has changed since it last saved.
+- A line of the file has single spaces and a plain number. A blank line, a carriage return or a yard such as "01" is malformed.
+- An empty XDG_STATE_HOME or HOME counts as unset. With neither, and no `--save`, a save has nowhere to go.
+- A save fails if another game holds the file for over half a second.
+- If Ctrl-C or a signal leaves progress unsaved, the game says why, as after `q`, but ends as that key or signal always does.
