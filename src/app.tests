@@ -1,5 +1,6 @@
 import ./helpers { move_for, solutions }
-import ./yard { Phase }
+import ./levels { levels }
+import ./yard { Phase, Yard }
 
 fn App.play_all(edit self, letters: Str) {
   for letter in letters.chars { @play(move_for(letter) else panic("no move is {letter}")) }
@@ -11,29 +12,33 @@ test "undo retraces every move" (index: LevelIndex, moves: List<Move>) {
   app.enter(index)
   for move in moves {
     app.finish_motion()
-    before = copy app.yard
+    before = copy app.game().yard()
     app.play(move)
-    if app.latest is some(:made(_, _)) { trail.push(before) } else { expect app.yard == before }
+    if app.game().latest is some(:made(_, _)) {
+      trail.push(before)
+    } else {
+      expect app.game().yard() == before
+    }
   }
 
   for before in reverse trail {
     app.undo()
-    expect app.yard == before
+    expect app.game().yard() == before
   }
 
   app.undo()
-  expect app.yard == levels[index].start()
+  expect app.game().yard() == levels[index].start()
 }
 
 test "a restart can be undone" {
   var app = App.new()
   app.play_all("RRgf")
-  before = copy app.yard
+  before = copy app.game().yard()
   app.restart()
   app.restart()
-  expect app.yard == levels[0].start()
+  expect app.game().yard() == levels[0].start()
   app.undo()
-  expect app.yard == before
+  expect app.game().yard() == before
 }
 
 test "a move that won or lost the yard can be taken back, even before its rush has ended" {
@@ -42,15 +47,15 @@ test "a move that won or lost the yard can be taken back, even before its rush h
   var app = App.new()
   app.enter(index)
   app.play_all(letters)
-  before = copy app.yard
+  before = copy app.game().yard()
   app.play(:call(:gong))
   if each(false, true) {
     app.finish_motion()
-    expect app.yard.phase == ending
+    expect app.game().yard().phase == ending
   }
 
   app.undo()
-  expect app.yard == before
+  expect app.game().yard() == before
 }
 
 test "a win counts whether its last rush is watched or skipped" {
@@ -58,7 +63,7 @@ test "a win counts whether its last rush is watched or skipped" {
   app.play_all("RRgfRRgRRRRRRRR")
   app.play(:call(:gong))
   if each(false, true) {
-    while app.yard.is_in_motion() { app.beat() }
+    while app.game().yard().is_in_motion() { app.beat() }
   } else {
     app.enter(1)
   }
@@ -73,7 +78,7 @@ test "the best win of each yard is kept" {
   for letters in [solutions[0], "pp" + solutions[0]] {
     app.enter(0)
     app.play_all(letters)
-    expect app.yard.phase == :won and app.best(0) == 3
+    expect app.game().yard().phase == :won and app.best(0) == 3
   }
 }
 
@@ -81,8 +86,8 @@ test "choosing the yard in play keeps its moves, and choosing another drops them
   var app = App.new()
   app.play_all("R")
   app.enter(0)
-  expect app.yard.cook.x == 2
+  expect app.game().yard().cook.x == 2
   app.enter(1)
   app.undo()
-  expect app.yard == levels[1].start()
+  expect app.game().yard() == levels[1].start()
 }

@@ -4,6 +4,7 @@ import extra/tui { Key, Run, Style }
 import ./app { App }
 import ./art { Scale }
 import ./board
+import ./game { Game }
 import ./grid
 import ./guide
 import ./ledger
@@ -62,13 +63,13 @@ fn yard_page(edit screen: Screen) {
     if Scale.all.last_where(scale => fits(scale, columns, rows)) is some(scale) {
       show_yard(screen, scale, columns)
     } else {
-      ledger.show(screen.app.yard)
+      ledger.show(screen.app.game().yard())
       ui.text("The yard needs a terminal of 80 by 24.")
     }
   })
 
   handle_yard_keys(edit screen)
-  if screen.app.yard.is_in_motion() and ui.every("beat", beat_time) { screen.app.beat() }
+  if screen.app.game().yard().is_in_motion() and ui.every("beat", beat_time) { screen.app.beat() }
 }
 
 fn ledger_column(scale: Scale) -> Size { grid.width * scale.columns + gutter }
@@ -109,30 +110,31 @@ fn Screen.enter(edit self, index: LevelIndex) {
 
 fn Screen.leave(edit self) {
   @app.finish_motion()
-  @page = :menu(@app.level_index)
+  @page = :menu(@app.game().level_index)
 }
 
 // After a win, this goes to the next yard, or from the last one to the menu.
 fn Screen.go_on(edit self) {
   @app.finish_motion()
-  if @app.yard.phase is not :won { return }
-  if LevelIndex.of(@app.level_index + 1) is some(next) { @enter(next) } else { @leave() }
+  if not @app.game().is_won() { return }
+  if LevelIndex.of(@app.game().level_index + 1) is some(next) { @enter(next) } else { @leave() }
 }
 
 fn show_yard(screen: Screen, scale: Scale, columns: Size) {
-  app = screen.app
-  show_heading(app, scale)
+  game = screen.app.game()
+  show_heading(game, scale)
   ui.row(gap: gutter, () => {
-    board.show(app.yard, scale, screen.previewed)
-    ledger.show(app.yard)
+    board.show(game.yard(), scale, screen.previewed)
+    ledger.show(game.yard())
   })
 
   ui.column(width: :at_most(100), height: :fill, () => {
-    if screen.pane is not :rules { guide.show_legend(app.yard, scale, min(columns, 100)) }
-    ui.column(height: :fixed(3), () => show_news(app))
+    if screen.pane is not :rules { guide.show_legend(game.yard(), scale, min(columns, 100)) }
+    ui.column(height: :fixed(3), () => show_news(game))
     match screen.pane {
-      :brief => ui.text(app.level().brief.replace("\n", " "))
-      :hint => ui.text("Hint: {app.level().hint.replace("\n", " ")}", style: Style { color: :cyan })
+      :brief => ui.text(game.level().brief.replace("\n", " "))
+      :hint =>
+        ui.text("Hint: {game.level().hint.replace("\n", " ")}", style: Style { color: :cyan })
       :rules => guide.show_rules()
     }
   })
@@ -157,12 +159,12 @@ fn show_yard(screen: Screen, scale: Scale, columns: Size) {
   ])
 }
 
-fn show_heading(app: App, scale: Scale) {
-  (level, yard) = (app.level(), app.yard)
+fn show_heading(game: Game, scale: Scale) {
+  (level, yard) = (game.level(), game.yard())
   spent = level.plan.scoops - yard.scoops
   scoops = if level.plan.scoops == 0 { "none" } else { "●".repeat(yard.scoops) + "○".repeat(spent) }
   score = "Feed {scoops.pad_end(6)} Noises {yard.noises} (par {level.par})"
-  title = "Yard {app.level_index + 1}: {level.title}"
+  title = "Yard {game.level_index + 1}: {level.title}"
   ui.label("{title.pad_end(ledger_column(scale))}{score}", style: Style { bold: true })
 }
 
@@ -176,26 +178,26 @@ fn show_keys(keys: [(Str, Str)]) {
   ui.styled_text(runs, wraps: false)
 }
 
-fn show_news(app: App) {
-  match app.yard.phase {
+fn show_news(game: Game) {
+  match game.yard().phase {
     :won =>
-      ui.text("{praise(app)} Press Enter to go on.", style: Style { color: :green, bold: true })
+      ui.text("{praise(game)} Press Enter to go on.", style: Style { color: :green, bold: true })
     :lost(mishap) =>
       ui.text("{news.mourn(mishap)} Press u to undo.", style: Style { color: :red, bold: true })
-    :ready | :rushing(_) | :charging => ui.text(latest_news(app), style: Style { color: :yellow })
+    :ready | :rushing(_) | :charging => ui.text(latest_news(game), style: Style { color: :yellow })
   }
 }
 
-fn latest_news(app: App) -> Text {
-  match app.latest {
-    some(:made(move, before)) => news.report(before, move, app.yard)
+fn latest_news(game: Game) -> Text {
+  match game.latest {
+    some(:made(move, before)) => news.report(before, move, game.yard())
     some(:refused(refusal)) => news.explain(refusal)
     none => ""
   }
 }
 
-fn praise(app: App) -> Text {
-  (noises, par) = (app.yard.noises, app.level().par)
+fn praise(game: Game) -> Text {
+  (noises, par) = (game.yard().noises, game.level().par)
   verdict = if noises < par {
     "which beats par"
   } else if noises == par {

@@ -51,7 +51,7 @@ test "each noise's key sounds that noise, as the screen says" {
   )
   var player = Player()
   screen = player.press(key)
-  expect player.state.app.yard.animals[0].mind.heard == sound
+  expect player.state.app.game().yard().animals[0].mind.heard == sound
   expect screen.contains(noise) and screen.contains("{key} {sound.name}")
 }
 
@@ -82,7 +82,7 @@ test "keys do what they would to a plain stack of yards" (level: LevelIndex, cho
     }
 
     _ = player.press("{key}")
-    var settled = copy player.state.app.yard
+    var settled = copy player.state.app.game().yard()
     settled.settle()
     expect settled == stack[stack.size - 1]
   }
@@ -99,11 +99,11 @@ test "the ledger follows an animal's training" {
 test "a rush is shown a step at a time" {
   var player = Player()
   _ = player.press("UUUw")
-  expect player.state.app.yard.animals[1].at.y == 5
+  expect player.state.app.game().yard().animals[1].at.y == 5
   _ = player.wait(1)
-  expect player.state.app.yard.animals[1].at.y == 4
+  expect player.state.app.game().yard().animals[1].at.y == 4
   _ = player.wait(9)
-  expect not player.state.app.yard.is_in_motion()
+  expect not player.state.app.game().yard().is_in_motion()
 }
 
 test "typing ahead of a rush gives the same yard as waiting for it" {
@@ -116,7 +116,7 @@ test "typing ahead of a rush gives the same yard as waiting for it" {
 test "a key that only changes what's shown lets a rush run on" {
   var player = Player()
   _ = player.press("UUUw{each("e", "h", "?")}")
-  expect player.state.app.yard.is_in_motion()
+  expect player.state.app.game().yard().is_in_motion()
 }
 
 test "the news tells of lessons, losses and wins" {
@@ -154,14 +154,14 @@ test "the news of a scoop names each animal that was expecting food" {
   )
   var player = Player(level)
   screen = player.press(keys)
-  expect latest_news(player.state.app) == sentences.join(" ")
+  expect latest_news(player.state.app.game()) == sentences.join(" ")
   expect unwrapped(screen).contains(sentences.join(" "))
 }
 
 test "a step after a noise that nobody trusts is no news" {
   var player = Player(0)
   _ = player.press("gR")
-  expect latest_news(player.state.app) == ""
+  expect latest_news(player.state.app.game()) == ""
 }
 
 test "the heading counts the feed that's left and the noises made" {
@@ -207,7 +207,7 @@ test "the rules give every number" {
 test "nothing is cut off in the smallest terminal for each scale" {
   var player = Player(each(0..levels.size), each((80, 24), (110, 33)))
   expect not player.press(each("", "h", "?e")).contains("…")
-  for key in solutions[player.state.app.level_index].chars {
+  for key in solutions[player.state.app.game().level_index].chars {
     expect not player.press("{key}").contains("…")
   }
 
@@ -222,7 +222,7 @@ fn shown_trusts(screen: Str, kind: Kind, index: Size) -> List<Int> {
 
 fn expect_every_trust(edit player: Player) {
   screen = player.screen()
-  for index, animal in player.state.app.yard.animals {
+  for index, animal in player.state.app.game().yard().animals {
     trusts = Sound.all.map(sound => Int(animal.mind.trust(sound)))
     expect shown_trusts(screen, animal.kind, index) == trusts
   }
@@ -243,7 +243,7 @@ test "every trust is on the screen, whatever is pressed" (
   keys = "UDLRgwpfsureh?".char_list()
   for choice in choices.first_items(25) {
     screen = player.press("{keys[choice % keys.size]}")
-    for index, animal in player.state.app.yard.animals {
+    for index, animal in player.state.app.game().yard().animals {
       trusts = Sound.all.map(sound => Int(animal.mind.trust(sound)))
       expect shown_trusts(screen, animal.kind, index) == trusts
     }
@@ -272,7 +272,7 @@ fn Player.bull_row(edit self) -> Text? {
   screen = @screen()
   lines = screen.lines()
   heading = try lines.find_where(line => line.contains("Trust      gong"))
-  line = try lines.get(heading + @state.app.yard.animals.size + 1)
+  line = try lines.get(heading + @state.app.game().yard().animals.size + 1)
   marks = try line.cut_text("Bull").1
   "Bull{marks.cut_text("…").0.trim_end()}"  // An ellipsis says that rows below it were cut off.
 }
@@ -338,7 +338,7 @@ test "the fullest screen has the yard, the ledger, the news, the rules and the k
 test "all four sentences of a scoop's news fit between the fullest ledger and the rules" {
   var player = Player(9, each((80, 24), (110, 33)))
   screen = unwrapped(player.press("wfUwfUUwfDDDLwf?"))
-  told = latest_news(player.state.app)
+  told = latest_news(player.state.app.game())
   expect told.count(".") == 4 and screen.contains(told) and not screen.contains("…")
 }
 
@@ -361,7 +361,7 @@ test "a win counts even if the player leaves during its last rush" {
   var player = Player(0)
   _ = player.press("RRgfRRgRRRRRRRRg")
   _ = player.wait(each(0, 2))
-  expect player.state.app.yard.is_in_motion()
+  expect player.state.app.game().yard().is_in_motion()
   expect player.press("\x1b").lines().any(line => {
     line.contains("First Day") and line.trim_end().ends_with("won with 3 noises ★")
   })

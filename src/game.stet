@@ -1,0 +1,100 @@
+// One yard's game: the steps taken in it, and taking them back. It knows nothing about the screen.
+import ./levels { Level, LevelIndex, levels }
+import ./yard { Move, Refusal, Yard }
+
+// Something that can be undone.
+pub type Step = move(Move) | restart
+
+// What came of the player's latest move.
+pub type Attempt = made(move: Move, before: Frozen<Yard>) | refused(Refusal)
+
+// A move counts in full as soon as it's made. Its rush is then played out only to be watched, so
+// typing speed never changes the result.
+pub type Game {
+  pub readonly level_index: LevelIndex,
+  pub readonly steps: List<Step> = [],
+  pub readonly at_rest: Frozen<Yard>,  // where those steps lead
+  pub readonly latest: Attempt? = none,
+  past: List<Frozen<Yard>> = [],  // the yard before each step
+  in_motion: Yard? = none,        // how far the rush or the charge has been watched
+}
+  // Undo never goes back to the middle of a rush or a charge.
+  claim not @at_rest.is_in_motion() and every earlier in @past { not earlier.is_in_motion() }
+
+  // Nothing else drops a move that could be taken back.
+  claim every method except [undo] { (old @past).is_prefix_of(@past) }
+
+pub fn Game.new(level_index: LevelIndex) -> Game {
+  Game { level_index, at_rest: Frozen.of(levels[level_index].start()) }
+}
+
+pub fn Game.level(self) -> Level { levels[@level_index] }
+
+// Returns the yard as the player sees it now.
+pub fn Game.yard(self) -> read Yard {
+  if @in_motion is some(moving) { moving } else { @at_rest.value }
+}
+
+pub fn Game.is_won(self) -> Bool { @at_rest.phase is :won }
+
+pub fn Game.beat(edit self) {
+  claim @past == old @past
+
+  var moving = @in_motion.take() else return
+  moving.beat()
+  if moving.is_in_motion() { @in_motion = moving }
+}
+
+pub fn Game.finish_motion(edit self) {
+  claim @past == old @past
+
+  @in_motion = none
+}
+
+pub fn Game.play(edit self, move: Move) {
+  claim match @latest {
+    some(:made(_, before)) => @past == old @past + [before] and before == old @at_rest
+    some(:refused(_)) => @past == old @past and @at_rest == old @at_rest
+    none => false
+  }
+
+  @finish_motion()
+  var yard = copy @at_rest.value
+  yard.play(move) catch refusal {
+    @latest = :refused(refusal)
+    return
+  }
+
+  @latest = :made(move, @at_rest)
+  if yard.is_in_motion() { @in_motion = yard }
+  yard.settle()
+  @record(:move(move), yard)
+}
+
+pub fn Game.undo(edit self) {
+  claim if (old @past).last() is some(before) {
+    @yard() == before and @past + [before] == old @past
+  }
+
+  (@in_motion, @latest) = (none, none)
+  @at_rest = @past.pop() else return
+  _ = @steps.pop()
+}
+
+// This can be undone, like a move.
+pub fn Game.restart(edit self) {
+  claim if @at_rest == old @at_rest {
+    @past == old @past
+  } else {
+    @past == old @past + [old @at_rest]
+  }
+
+  (@in_motion, @latest) = (none, none)
+  start = levels[@level_index].start()
+  if @at_rest.value != start { @record(:restart, start) }
+}
+
+fn Game.record(edit self, step: Step, take after: Yard) {
+  @steps.push(step)
+  @past.push(replace(edit @at_rest, Frozen.of(after)))
+}
