@@ -1,21 +1,21 @@
-// The game around the yards: choosing one and keeping score. It knows nothing about the screen.
+// The game around the yards: choosing one, and keeping what's done there. It knows nothing about
+// the screen.
 import ./game { Game }
 import ./levels { LevelIndex }
+import ./progress { Progress }
 import ./yard { Move }
 
-pub type App { current: Game, fewest_noises: Map<LevelIndex, Size> = Map() }
+pub type App { pub readonly progress: Progress }
 
-pub fn App.new() -> App { App { current: Game(0) } }
+pub fn App.new() -> App { App { progress: Progress() } }
 
-pub fn App.game(self) -> read Game { @current }
+// Returns the game of the yard last entered, or else of the first.
+pub fn App.game(self) -> read Game { @progress.game(@progress.last else 0) }
 
-// Returns the fewest noises that this yard has been won with, or none if it hasn't been won.
-pub fn App.best(self, index: LevelIndex) -> Size? { @fewest_noises.get(index) }
-
-// Choosing the yard that's in play carries on with it.
+// A yard carries on from where it was left, unless it's won.
 pub fn App.enter(edit self, index: LevelIndex) {
-  @finish_motion()
-  if index != @current.level_index or @current.is_won() { @current = Game(index) }
+  @progress.keep_last(index)
+  @change_game((edit game) => if game.is_won() { game = Game(index) } else { game.hush() })
 }
 
 pub fn App.play(edit self, move: Move) { @change_game((edit game) => game.play(move)) }
@@ -25,9 +25,7 @@ pub fn App.beat(edit self) { @change_game((edit game) => game.beat()) }
 pub fn App.finish_motion(edit self) { @change_game((edit game) => game.finish_motion()) }
 
 fn App.change_game(edit self, change: fn(edit Game)) {
-  change(edit @current)
-  if @current.is_won() {
-    edit best = @fewest_noises.get_or_insert(@current.level_index, @current.at_rest.noises)
-    best = min(best, @current.at_rest.noises)
-  }
+  var game = copy @game()
+  change(edit game)
+  @progress.keep_game(game)
 }

@@ -68,21 +68,21 @@ test "a win counts whether its last rush is watched or skipped" {
     app.enter(1)
   }
 
-  expect app.best(0) == 3 and app.best(1) is none
+  expect app.progress.best(0) == 3 and app.progress.best(1) is none
 }
 
 test "the best win of each yard is kept" {
   var app = App.new()
   app.play_all("p" + solutions[0])
-  expect app.best(0) == 4 and app.best(1) is none
+  expect app.progress.best(0) == 4 and app.progress.best(1) is none
   for letters in [solutions[0], "pp" + solutions[0]] {
     app.enter(0)
     app.play_all(letters)
-    expect app.game().yard().phase == :won and app.best(0) == 3
+    expect app.game().yard().phase == :won and app.progress.best(0) == 3
   }
 }
 
-test "choosing the yard in play keeps its moves, and choosing another drops them" {
+test "each yard keeps its own moves" {
   var app = App.new()
   app.play_all("R")
   app.enter(0)
@@ -90,4 +90,17 @@ test "choosing the yard in play keeps its moves, and choosing another drops them
   app.enter(1)
   app.undo()
   expect app.game().yard() == levels[1].start()
+  app.enter(0)
+  expect app.game().yard().cook.x == 2
+  app.undo()
+  expect app.game().yard() == levels[0].start()
+}
+
+test "a won yard starts afresh, with nothing to undo" {
+  var app = App.new()
+  app.play_all(solutions[0])
+  if each(false, true) { app.enter(1) }
+  app.enter(0)
+  app.undo()
+  expect app.game() == Game(0)
 }

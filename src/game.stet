@@ -37,6 +37,10 @@ pub fn Game.yard(self) -> read Yard {
 
 pub fn Game.is_won(self) -> Bool { @at_rest.phase is :won }
 
+pub fn Game.is_in_play(self) -> Bool {
+  not @is_won() and @past.first() is some(start) and @at_rest != start
+}
+
 pub fn Game.beat(edit self) {
   claim @past == old @past
 
@@ -50,6 +54,9 @@ pub fn Game.finish_motion(edit self) {
 
   @in_motion = none
 }
+
+// Leaves the yard at rest, with no news.
+pub fn Game.hush(edit self) { (@in_motion, @latest) = (none, none) }
 
 pub fn Game.play(edit self, move: Move) {
   claim match @latest {
@@ -76,7 +83,7 @@ pub fn Game.undo(edit self) {
     @yard() == before and @past + [before] == old @past
   }
 
-  (@in_motion, @latest) = (none, none)
+  @hush()
   @at_rest = @past.pop() else return
   _ = @steps.pop()
 }
@@ -89,7 +96,7 @@ pub fn Game.restart(edit self) {
     @past == old @past + [old @at_rest]
   }
 
-  (@in_motion, @latest) = (none, none)
+  @hush()
   start = levels[@level_index].start()
   if @at_rest.value != start { @record(:restart, start) }
 }

@@ -1,8 +1,8 @@
 // The title page, where the player chooses a yard.
 import extra/term_ui as ui
 import extra/tui { Style }
-import ./app { App }
 import ./levels { LevelIndex, levels }
+import ./progress { Progress }
 
 const banner = [
   `╤══╤═══╤══╤                                    `,
@@ -23,31 +23,32 @@ const ending = """
   """
 
 // Returns the yard that's selected once the list has handled its keys.
-pub fn show(app: App, selected: LevelIndex) -> LevelIndex {
+pub fn show(progress: Progress, selected: LevelIndex) -> LevelIndex {
   var chosen = selected
   ui.column(width: :at_most(80), height: :fill, gap: 1, padding: (2, 1), () => {
     ui.column(() => {
       for line in banner { ui.label(line, style: Style { color: :yellow, bold: true }) }
     })
 
-    ui.text((if has_won_all(app) { ending } else { story }).replace("\n", " "))
-    chosen = ui.list("yards", levels.size, selected, index => ui.label(entry(app, index)))
+    ui.text((if has_won_all(progress) { ending } else { story }).replace("\n", " "))
+    chosen = ui.list("yards", levels.size, selected, index => ui.label(entry(progress, index)))
     ui.label("↑↓ choose   Enter play   q quit", style: Style { dim: true })
   })
 
   chosen
 }
 
-fn has_won_all(app: App) -> Bool {
-  every index in 0..levels.size { app.best(index) is not none }
+fn has_won_all(progress: Progress) -> Bool {
+  every index in 0..levels.size { progress.best(index) is not none }
 }
 
-fn entry(app: App, index: LevelIndex) -> Text {
+fn entry(progress: Progress, index: LevelIndex) -> Text {
   level = levels[index]
-  record = match app.best(index) {
-    some(noises) => "won with {noises} noises{if noises <= level.par { " ★" } else { "" }}"
-    none => ""
+  var record = List<Text>()
+  if progress.best(index) is some(noises) {
+    record.push("won with {noises} noises{if noises <= level.par { " ★" } else { "" }}")
   }
 
-  "{"{index + 1}".pad_start(2)}  {level.title.pad_end(22)}par {level.par}   {record}"
+  if progress.game(index).is_in_play() { record.push("in play") }
+  "{"{index + 1}".pad_start(2)}  {level.title.pad_end(22)}par {level.par}   {record.join(", ")}"
 }

@@ -53,7 +53,7 @@ pub fn show(edit screen: Screen) {
 }
 
 fn menu_page(edit screen: Screen, selected: LevelIndex) {
-  chosen = menu.show(screen.app, selected)
+  chosen = menu.show(screen.app.progress, selected)
   screen.page = :menu(chosen)
   if ui.is_pressed(:enter) { screen.enter(chosen) }
 }

@@ -406,3 +406,40 @@ test "the yard is drawn as large as fits" {
   var player = Player(1, size)
   expect player.screen().contains(expected)
 }
+
+// Returns what follows the title in a yard's row of the menu.
+fn menu_record(screen: Str, level: LevelIndex) -> Text? {
+  (try screen.cut_text(levels[level].title).1).cut('\n').0.trim()
+}
+
+test "the menu says that a yard is in play if it isn't won, and differs from its start" {
+  (level, keys, expected): (LevelIndex, Str, Str) = each(
+    (0, "R", "par 3   in play"),
+    (0, "Rru", "par 3   in play"),
+    (8, "Lg", "par 7   in play"),
+    (0, "", "par 3"),
+    (0, "Ru", "par 3"),
+    (0, "Rr", "par 3"),
+    (0, "RL", "par 3"),
+    (0, "RRgfRRgRRRRRRRRg", "par 3   won with 3 noises ★"),
+    (0, "RRgfRRgRRRRRRRRgu", "par 3   won with 3 noises ★, in play"),
+  )
+  var player = Player(level)
+  expect menu_record(player.press("{keys}\x1b"), level) == expected
+}
+
+test "a yard that's left in mid-rush is at rest on coming back, with no news" {
+  var player = Player()
+  expect player.press("UUUw").contains("Fweeet!")
+  _ = player.press("\x1b")
+  expect not player.press("\r").contains("Fweeet!")
+  expect player.state.app.game().yard() == after(levels[1].start(), "UUUw")
+}
+
+test "a lost yard is still lost after a visit to another" {
+  var player = Player(8)
+  _ = player.press("Lg\x1b")
+  _ = player.press("U\rU\x1b")
+  expect player.press("D\r").contains("supper is ruined")
+  expect not player.press("u").contains("supper is ruined")
+}
