@@ -27,5 +27,6 @@ pub fn App.finish_motion(edit self) { @change_game((edit game) => game.finish_mo
 fn App.change_game(edit self, change: fn(edit Game)) {
   var game = copy @game()
   change(edit game)
+  if game.win() is some(win) { @progress.keep_if_best(win) }
   @progress.keep_game(game)
 }

@@ -1,3 +1,4 @@
+import ./game { Step }
 import ./helpers { move_for, solutions }
 import ./levels { levels }
 import ./yard { Phase, Yard }
@@ -5,6 +6,10 @@ import ./yard { Phase, Yard }
 fn App.play_all(edit self, letters: Str) {
   for letter in letters.chars { @play(move_for(letter) else panic("no move is {letter}")) }
   @finish_motion()
+}
+
+fn steps_for(letters: Str) -> List<Step> {
+  letters.char_list().map(letter => Step.move(move_for(letter) else panic("no move is {letter}")))
 }
 
 test "undo retraces every move" (index: LevelIndex, moves: List<Move>) {
@@ -68,18 +73,51 @@ test "a win counts whether its last rush is watched or skipped" {
     app.enter(1)
   }
 
-  expect app.progress.best(0) == 3 and app.progress.best(1) is none
+  expect app.progress.best(0)?.noises == 3 and app.progress.best(1) is none
 }
 
 test "the best win of each yard is kept" {
   var app = App.new()
   app.play_all("p" + solutions[0])
-  expect app.progress.best(0) == 4 and app.progress.best(1) is none
+  expect app.progress.best(0)?.noises == 4 and app.progress.best(1) is none
   for letters in [solutions[0], "pp" + solutions[0]] {
     app.enter(0)
     app.play_all(letters)
-    expect app.game().yard().phase == :won and app.progress.best(0) == 3
+    expect app.game().yard().phase == :won and app.progress.best(0)?.noises == 3
   }
+}
+
+test "the best win has the fewest noises, then the fewest moves, and then came first" {
+  // What's done before the usual solution in two wins, and what's kept of it.
+  (first, second, kept) = each(
+    ("p", "RL", "RL"),
+    ("RL", "p", "RL"),
+    ("RL", "", ""),
+    ("", "RL", ""),
+    ("RL", "UD", "RL"),
+    ("UD", "RL", "UD"),
+    ("p", "L", ""),  // A refused move isn't a move.
+  )
+  var app = App.new()
+  for detour in [first, second] {
+    app.enter(0)
+    app.play_all(detour + solutions[0])
+  }
+
+  expect app.progress.best(0)?.steps == steps_for(kept + solutions[0])
+}
+
+test "a win leaves out what was undone, and what came before the last restart" {
+  var app = App.new()
+  for _ in 0..2 {
+    app.play_all("g")
+    app.restart()
+  }
+
+  app.play_all("p")
+  app.undo()
+  app.play_all(solutions[0])
+  expect app.progress.best(0)?.steps == steps_for(solutions[0])
 }
 
 test "each yard keeps its own moves" {

@@ -105,3 +105,21 @@ fn Game.record(edit self, step: Step, take after: Yard) {
   @steps.push(step)
   @past.push(replace(edit @at_rest, Frozen.of(after)))
 }
+
+// The moves that won a yard, from its start.
+pub type Win {
+  pub readonly level_index: LevelIndex,
+  pub readonly steps: List<Step>,
+  pub readonly noises: Size,
+}
+
+// Returns the moves since the last restart, if they've won the yard.
+pub fn Game.win(self) -> Win? {
+  if not @is_won() { return none }
+  first = if @steps.find_last_where(step => step is :restart) is some(at) { at + 1 } else { 0 }
+  Win { level_index: @level_index, steps: copy @steps[first..], noises: @at_rest.noises }
+}
+
+pub fn Win.is_better_than(self, other: Win) -> Bool {
+  (@noises, @steps.size) < (other.noises, other.steps.size)
+}

@@ -45,7 +45,7 @@ fn has_won_all(progress: Progress) -> Bool {
 fn entry(progress: Progress, index: LevelIndex) -> Text {
   level = levels[index]
   var record = List<Text>()
-  if progress.best(index) is some(noises) {
+  if progress.best(index)?.noises is some(noises) {
     record.push("won with {noises} noises{if noises <= level.par { " ★" } else { "" }}")
   }
 
