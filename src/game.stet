@@ -101,6 +101,13 @@ pub fn Game.restart(edit self) {
   if @at_rest.value != start { @record(:restart, start) }
 }
 
+pub fn Game.take_step(edit self, step: Step) {
+  match step {
+    :move(move) => @play(move)
+    :restart => @restart()
+  }
+}
+
 fn Game.record(edit self, step: Step, take after: Yard) {
   @steps.push(step)
   @past.push(replace(edit @at_rest, Frozen.of(after)))

@@ -32,7 +32,7 @@ pub fn show(progress: Progress, selected: LevelIndex) -> LevelIndex {
 
     ui.text((if has_won_all(progress) { ending } else { story }).replace("\n", " "))
     chosen = ui.list("yards", levels.size, selected, index => ui.label(entry(progress, index)))
-    ui.label("↑↓ choose   Enter play   q quit", style: Style { dim: true })
+    ui.label("↑↓ choose   Enter play   v replay best win   q quit", style: Style { dim: true })
   })
 
   chosen

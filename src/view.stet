@@ -12,6 +12,7 @@ import ./levels { LevelIndex }
 import ./menu
 import ./mind { Sound }
 import ./news
+import ./replay { Replay }
 import ./yard { Move }
 
 const beat_time = 90ms
@@ -36,7 +37,7 @@ const move_keys: List<(Key, Move)> = [
 // What's written below the yard. None of these covers the ledger.
 type Pane = brief | hint | rules
 
-type Page = menu(selected: LevelIndex) | yard
+type Page = menu(selected: LevelIndex) | yard | replay(Replay)
 
 pub type Screen { app: App, page: Page = :menu(0), pane: Pane = :brief, previewed: Sound? = none }
 
@@ -47,6 +48,7 @@ pub fn show(edit screen: Screen) {
   match screen.page {
     :menu(selected) => menu_page(edit screen, selected)
     :yard => yard_page(edit screen)
+    :replay(_) => replay_page(edit screen)
   }
 
   if ui.is_pressed(:char('q')) { ui.quit() }
@@ -56,20 +58,45 @@ fn menu_page(edit screen: Screen, selected: LevelIndex) {
   chosen = menu.show(screen.app.progress, selected)
   screen.page = :menu(chosen)
   if ui.is_pressed(:enter) { screen.enter(chosen) }
+  if ui.is_pressed(:char('v')) { screen.open_replay(chosen) }
 }
 
 fn yard_page(edit screen: Screen) {
+  show_what_fits(screen)
+  for (key, move) in move_keys {
+    if ui.is_pressed(key) { screen.app.play(move) }
+  }
+
+  if ui.is_pressed(:char('u')) { screen.app.undo() }
+  if ui.is_pressed(:char('r')) { screen.app.restart() }
+  if ui.is_pressed(:enter) { screen.go_on() }
+  handle_shared_keys(edit screen)
+  if is_beat_due(screen.app.game()) { screen.app.beat() }
+}
+
+fn replay_page(edit screen: Screen) {
+  show_what_fits(screen)
+  if edit screen.page is :replay(replay) {
+    if ui.is_pressed(:right) { replay.forward() }
+    if ui.is_pressed(:left) { replay.back() }
+    if is_beat_due(replay.game) { replay.beat() }
+  }
+
+  if screen.game().is_won() and ui.is_pressed(:enter) { screen.leave() }
+  handle_shared_keys(edit screen)
+}
+
+fn is_beat_due(game: Game) -> Bool { game.yard().is_in_motion() and ui.every("beat", beat_time) }
+
+fn show_what_fits(screen: Screen) {
   ui.with_size((columns, rows) => {
     if Scale.all.last_where(scale => fits(scale, columns, rows)) is some(scale) {
       show_yard(screen, scale, columns)
     } else {
-      ledger.show(screen.app.game().yard())
+      ledger.show(screen.game().yard())
       ui.text("The yard needs a terminal of 80 by 24.")
     }
   })
-
-  handle_yard_keys(edit screen)
-  if screen.app.game().yard().is_in_motion() and ui.every("beat", beat_time) { screen.app.beat() }
 }
 
 fn ledger_column(scale: Scale) -> Size { grid.width * scale.columns + gutter }
@@ -78,17 +105,11 @@ fn fits(scale: Scale, columns: Size, rows: Size) -> Bool {
   columns >= ledger_column(scale) + ledger.width and rows >= grid.height * scale.rows + rows_of_text
 }
 
-fn handle_yard_keys(edit screen: Screen) {
-  for (key, move) in move_keys {
-    if ui.is_pressed(key) { screen.app.play(move) }
-  }
-
-  if ui.is_pressed(:char('u')) { screen.app.undo() }
-  if ui.is_pressed(:char('r')) { screen.app.restart() }
+// These work both in a yard and in a replay.
+fn handle_shared_keys(edit screen: Screen) {
   if ui.is_pressed(:char('e')) { screen.previewed = next_preview(screen.previewed) }
   if ui.is_pressed(:char('h')) { screen.toggle(:hint) }
   if ui.is_pressed(:char('?')) { screen.toggle(:rules) }
-  if ui.is_pressed(:enter) { screen.go_on() }
   if ui.is_pressed(:escape) { screen.leave() }
 }
 
@@ -97,6 +118,11 @@ table next_preview(previewed: Sound?) -> Sound? {
   some(:gong)    => :whistle
   some(:whistle) => :pail
   some(:pail)    => none
+}
+
+// Returns the game that's being played or replayed.
+fn Screen.game(self) -> read Game {
+  if @page is :replay(replay) { replay.game } else { @app.game() }
 }
 
 fn Screen.toggle(edit self, pane: Pane) {
@@ -108,9 +134,14 @@ fn Screen.enter(edit self, index: LevelIndex) {
   (@page, @pane) = (:yard, :brief)
 }
 
+fn Screen.open_replay(edit self, index: LevelIndex) {
+  best = @app.progress.best(index) else return
+  (@page, @pane) = (:replay(Replay(best)), :brief)
+}
+
 fn Screen.leave(edit self) {
   @app.finish_motion()
-  @page = :menu(@app.game().level_index)
+  @page = :menu(@game().level_index)
 }
 
 // After a win, this goes to the next yard, or from the last one to the menu.
@@ -121,8 +152,8 @@ fn Screen.go_on(edit self) {
 }
 
 fn show_yard(screen: Screen, scale: Scale, columns: Size) {
-  game = screen.app.game()
-  show_heading(game, scale)
+  game = screen.game()
+  show_heading(if screen.page is :replay(_) { "Replay" } else { "Yard" }, game, scale)
   ui.row(gap: gutter, () => {
     board.show(game.yard(), scale, screen.previewed)
     ledger.show(game.yard())
@@ -139,43 +170,49 @@ fn show_yard(screen: Screen, scale: Scale, columns: Size) {
     }
   })
 
-  earshot = if screen.previewed is some(sound) { "earshot: {sound.name}" } else { "earshot" }
-  show_keys([
-    ("←↑↓→", "walk"),
-    ("g", "gong"),
-    ("w", "whistle"),
-    ("p", "pail"),
-    ("f", "feed"),
-    ("s", "shut gate"),
-  ])
-  show_keys([
-    ("u", "undo"),
-    ("r", "restart"),
-    ("e", earshot),
-    ("h", "hint"),
-    ("?", "rules"),
-    ("Esc", "yards"),
-    ("q", "quit"),
-  ])
+  show_footer(screen)
 }
 
-fn show_heading(game: Game, scale: Scale) {
+fn show_footer(screen: Screen) {
+  earshot = if screen.previewed is some(sound) { "earshot: {sound.name}" } else { "earshot" }
+  shared =
+    key_runs([("e", earshot), ("h", "hint"), ("?", "rules"), ("Esc", "yards"), ("q", "quit")])
+  (upper, lower) = if screen.page is :replay(replay) {
+    at_win: List<Run> = if replay.game.is_won() { key_runs([("Enter", "yards")]) } else { [] }
+    (key_runs([("→", "next move"), ("←", "move back")]) + at_win, shared)
+  } else {
+    moves = key_runs([
+      ("←↑↓→", "walk"),
+      ("g", "gong"),
+      ("w", "whistle"),
+      ("p", "pail"),
+      ("f", "feed"),
+      ("s", "shut gate"),
+    ])
+    (moves, key_runs([("u", "undo"), ("r", "restart")]) + shared)
+  }
+
+  ui.styled_text(upper, wraps: false)
+  ui.styled_text(lower, wraps: false)
+}
+
+fn show_heading(noun: Str, game: Game, scale: Scale) {
   (level, yard) = (game.level(), game.yard())
   spent = level.plan.scoops - yard.scoops
   scoops = if level.plan.scoops == 0 { "none" } else { "●".repeat(yard.scoops) + "○".repeat(spent) }
   score = "Feed {scoops.pad_end(6)} Noises {yard.noises} (par {level.par})"
-  title = "Yard {game.level_index + 1}: {level.title}"
+  title = "{noun} {game.level_index + 1}: {level.title}"
   ui.label("{title.pad_end(ledger_column(scale))}{score}", style: Style { bold: true })
 }
 
-fn show_keys(keys: [(Str, Str)]) {
+fn key_runs(keys: [(Str, Str)]) -> List<Run> {
   var runs = List<Run>()
   for (key, meaning) in keys {
     runs.push(Run { text: key, style: Style { color: :cyan, bold: true } })
     runs.push(Run { text: " {meaning}  " })
   }
 
-  ui.styled_text(runs, wraps: false)
+  runs
 }
 
 fn show_news(game: Game) {

@@ -443,3 +443,77 @@ test "a lost yard is still lost after a visit to another" {
   expect player.press("D\r").contains("supper is ruined")
   expect not player.press("u").contains("supper is ruined")
 }
+
+// Wins a yard, and opens the replay of that win.
+fn Player.replaying(level: LevelIndex, size: (Int, Int) = (80, 24)) -> Player {
+  var player = Player(level, size)
+  _ = player.press("{solutions[level]}\x1b")
+  _ = player.press("v")
+  player
+}
+
+test "v does nothing on a yard that hasn't been won" {
+  var player = Player.replaying(0)
+  _ = player.press("\x1b")
+  listed = player.press("D")
+  expect listed.contains("v replay") and player.press("v") == listed
+}
+
+// Leaves out the two rows of keys.
+fn above_footer(screen: Str) -> Text { screen.lines().first_items(22).join("\n") }
+
+test "a replay shows each move just as it was shown in play" {
+  level = each(0, 9)
+  var watcher = Player.replaying(level), player = Player(level)
+  extras = each("", "eh", "?")
+  _ = (watcher.press(extras), player.press(extras))
+  for key in solutions[level].chars {
+    _ = (watcher.press("R"), player.press("{key}"))
+    expect unwrapped(above_footer(watcher.wait(1)))
+      == unwrapped(above_footer(player.wait(1))).replace("Yard", "Replay")
+  }
+}
+
+test "a replay goes to and fro between its ends, and changes nothing that's kept" (
+  choices: List<u8>,
+) {
+  var player = Player.replaying(0), played = 0
+  kept = copy player.state.app
+  for choice in choices.first_items(25) {
+    keys = ["R", "L", "RRRRRRRRR", "LLLL", "UDgwpfsurv"][choice % 5]
+    played = (played + keys.count("R") - keys.count("L")).clamp(0, 16)
+    _ = player.press(keys)
+    expect player.state.game().at_rest.value == after(levels[0].start(), solutions[0][..played])
+    expect player.state.app == kept
+  }
+}
+
+test "other keys change nothing in a replay, even in mid-rush" {
+  var player = Player.replaying(0)
+  before = player.press("RRRRRRR")
+  expect player.press("UDgwpfsurv\r") == before and player.state.game().yard().is_in_motion()
+}
+
+test "a replay lists the keys that work in it" {
+  var player = Player.replaying(0)
+  shared = "e earshot h hint ? rules Esc yards q quit"
+  expect unwrapped(player.screen()).ends_with("pen. → next move ← move back {shared}")
+  expect unwrapped(player.press("R".repeat(16))).ends_with("← move back Enter yards {shared}")
+  _ = player.press("q")
+  expect player.session.has_quit()
+}
+
+test "Esc, or Enter at the win, goes back to the replayed yard's row of the menu" {
+  var player = Player(0)
+  _ = player.press("{solutions[0]}\r\x1b")
+  listed = player.press("U")
+  expect player.press("v").contains("Replay 1: First Day")
+  expect player.press(each("RR\x1b", "RRRRRRRRRRRRRRRR\r")) == listed
+  expect player.state.page == :menu(0) and player.state.app.progress.last == 1
+}
+
+test "a small terminal shows the replay's ledger" {
+  var player = Player.replaying(0, (40, 12))
+  expect shown_trusts(player.screen(), :goat, 0) == [0, 0, 0]
+  expect shown_trusts(player.press("RRRR"), :goat, 0) == [3, 0, 0]
+}
