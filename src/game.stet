@@ -28,6 +28,18 @@ pub fn Game.new(level_index: LevelIndex) -> Game {
   Game { level_index, at_rest: Frozen.of(levels[level_index].start()) }
 }
 
+// Returns none if a move is refused, or a restart changes nothing.
+pub fn Game.from_steps(level_index: LevelIndex, steps: [Step]) -> Game? {
+  var game = Game(level_index)
+  for done, step in steps {
+    game.take_step(step)
+    if game.steps.size == done { return none }
+  }
+
+  game.hush()
+  game
+}
+
 pub fn Game.level(self) -> Level { levels[@level_index] }
 
 // Returns the yard as the player sees it now.

@@ -37,3 +37,6 @@ pub fn after(take yard: Yard, letters: Str) -> Yard {
 
   yard
 }
+
+// Returns the text of a file whose lines are parted by " / ".
+pub fn file_of(lines: Str) -> Text { lines.replace(" / ", "\n") + "\n" }
