@@ -5,17 +5,24 @@ import ./levels { LevelIndex }
 import ./progress { Progress }
 import ./yard { Move }
 
-pub type App { pub readonly progress: Progress }
+pub type App {
+  pub readonly progress: Progress,
+  pub readonly played: Set<LevelIndex> = Set(),  // the yards whose steps have changed since a save
+  pub readonly is_save_due: Bool = false,
+}
 
-pub fn App.new() -> App { App { progress: Progress() } }
+pub fn App.new(take progress: Progress) -> App { App { progress } }
 
 // Returns the game of the yard last entered, or else of the first.
 pub fn App.game(self) -> read Game { @progress.game(@progress.last else 0) }
 
 // A yard carries on from where it was left, unless it's won.
 pub fn App.enter(edit self, index: LevelIndex) {
+  if @progress.last != index { @is_save_due = true }
   @progress.keep_last(index)
-  @change_game((edit game) => if game.is_won() { game = Game(index) } else { game.hush() })
+  var game = if @game().is_won() { Game(index) } else { copy @game() }
+  game.hush()
+  @progress.keep_game(game)
 }
 
 pub fn App.play(edit self, move: Move) { @change_game((edit game) => game.play(move)) }
@@ -27,6 +34,13 @@ pub fn App.finish_motion(edit self) { @change_game((edit game) => game.finish_mo
 fn App.change_game(edit self, change: fn(edit Game)) {
   var game = copy @game()
   change(edit game)
-  if game.win() is some(win) { @progress.keep_if_best(win) }
+  if game.steps.size != @game().steps.size {
+    if game.win() is some(win) { @progress.keep_if_best(win) }
+    @played.add(game.level_index)
+    @is_save_due = true
+  }
+
   @progress.keep_game(game)
 }
+
+pub fn App.note_saved(edit self) { (@played, @is_save_due) = (Set(), false) }

@@ -13,7 +13,7 @@ fn steps_for(letters: Str) -> List<Step> {
 }
 
 test "undo retraces every move" (index: LevelIndex, moves: List<Move>) {
-  var app = App.new(), trail = List<Yard>()
+  var app = App(Progress()), trail = List<Yard>()
   app.enter(index)
   for move in moves {
     app.finish_motion()
@@ -36,7 +36,7 @@ test "undo retraces every move" (index: LevelIndex, moves: List<Move>) {
 }
 
 test "a restart can be undone" {
-  var app = App.new()
+  var app = App(Progress())
   app.play_all("RRgf")
   before = copy app.game().yard()
   app.restart()
@@ -49,7 +49,7 @@ test "a restart can be undone" {
 test "a move that won or lost the yard can be taken back, even before its rush has ended" {
   (index, letters, ending) =
     each((0, "RRgfRRgRRRRRRRR", Phase.won), (1, "gfUUURRRRRDDD", Phase.lost(:supper_ruined)))
-  var app = App.new()
+  var app = App(Progress())
   app.enter(index)
   app.play_all(letters)
   before = copy app.game().yard()
@@ -64,7 +64,7 @@ test "a move that won or lost the yard can be taken back, even before its rush h
 }
 
 test "a win counts whether its last rush is watched or skipped" {
-  var app = App.new()
+  var app = App(Progress())
   app.play_all("RRgfRRgRRRRRRRR")
   app.play(:call(:gong))
   if each(false, true) {
@@ -77,7 +77,7 @@ test "a win counts whether its last rush is watched or skipped" {
 }
 
 test "the best win of each yard is kept" {
-  var app = App.new()
+  var app = App(Progress())
   app.play_all("p" + solutions[0])
   expect app.progress.best(0)?.noises == 4 and app.progress.best(1) is none
   for letters in [solutions[0], "pp" + solutions[0]] {
@@ -98,7 +98,7 @@ test "the best win has the fewest noises, then the fewest moves, and then came f
     ("UD", "RL", "UD"),
     ("p", "L", ""),  // A refused move isn't a move.
   )
-  var app = App.new()
+  var app = App(Progress())
   for detour in [first, second] {
     app.enter(0)
     app.play_all(detour + solutions[0])
@@ -108,7 +108,7 @@ test "the best win has the fewest noises, then the fewest moves, and then came f
 }
 
 test "a win leaves out what was undone, and what came before the last restart" {
-  var app = App.new()
+  var app = App(Progress())
   for _ in 0..2 {
     app.play_all("g")
     app.restart()
@@ -121,7 +121,7 @@ test "a win leaves out what was undone, and what came before the last restart" {
 }
 
 test "each yard keeps its own moves" {
-  var app = App.new()
+  var app = App(Progress())
   app.play_all("R")
   app.enter(0)
   expect app.game().yard().cook.x == 2
@@ -135,7 +135,7 @@ test "each yard keeps its own moves" {
 }
 
 test "a won yard starts afresh, with nothing to undo" {
-  var app = App.new()
+  var app = App(Progress())
   app.play_all(solutions[0])
   if each(false, true) { app.enter(1) }
   app.enter(0)

@@ -1,4 +1,5 @@
-// Short ways to write moves in tests.
+// Short ways to write moves, keys and files in tests.
+import ./levels { LevelIndex, levels }
 import ./yard { Move, Yard }
 
 // A way to win each level in par.
@@ -40,3 +41,13 @@ pub fn after(take yard: Yard, letters: Str) -> Yard {
 
 // Returns the text of a file whose lines are parted by " / ".
 pub fn file_of(lines: Str) -> Text { lines.replace(" / ", "\n") + "\n" }
+
+// Returns what a terminal sends for these keys, where U, D, L and R are the arrows.
+pub fn typed(keys: Str) -> Text {
+  keys.replace("D", "\x1b[B").replace("U", "\x1b[A").replace("R", "\x1b[C").replace("L", "\x1b[D")
+}
+
+// Returns what follows the title in a yard's row of the menu.
+pub fn menu_record(screen: Str, level: LevelIndex) -> Text? {
+  (try screen.cut_text(levels[level].title).1).cut('\n').0.trim()
+}

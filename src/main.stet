@@ -4,21 +4,40 @@
 import cli
 import io
 import screen_io { ScreenIo }
+import sockets
 import terminal
 import extra/term_ui as ui
+import ./app { App }
+import ./save_file { SaveFile }
 import ./view { Screen }
 
 // A farmyard puzzle in which animals learn what your noises mean. Press ? in the game for help.
-data Options is cli.Cli {}
+data Options {
+  save: cli.File?,  // keep progress in FILE, and not under XDG_STATE_HOME or ~/.local/state
+}
+
+Options is cli.Cli { save as "--save FILE" }
+
+// Changes are saved this long after the first, so that a held key doesn't wait for the disk at
+// every step.
+const save_delay = 200ms
 
 // How long the program has to finish after a signal such as SIGTERM.
 const time_to_stop = 5s
 
+fn save(edit app: App, file: SaveFile) {
+  file.save(app.progress, app.played)
+  app.note_saved()
+}
+
 // Takes over the terminal, runs the view until it ends, and then puts the terminal back.
-fn run_on_screen(edit state: Screen) -> ui.Ending {
+fn run_on_screen(edit state: Screen, file: SaveFile) -> ui.Ending {
   (ending, received) = terminal.full_screen(time_to_stop, screen => with ScreenIo = screen.io() {
     ui.run(edit state, (edit draft, edit provider) => with ui.View = edit provider {
       view.show(edit draft)
+      if draft.app.is_save_due and ui.every("save", save_delay) {
+        save(edit draft.app, file) catch _ {}  // Play goes on, and the save stays due.
+      }
     })
   })
 
@@ -27,15 +46,37 @@ fn run_on_screen(edit state: Screen) -> ui.Ending {
   ending
 }
 
-fn main() -> u8 {
-  _ = cli.read<Options>("dinner-gong") catch e { return cli.report(e) }
-  var state = Screen.new()
-  ending = run_on_screen(edit state) catch e {
+// Returns whether all progress is saved, and otherwise says why not.
+fn save_before_exit(edit app: App, file: SaveFile) -> Bool {
+  if not app.is_save_due { return true }
+
+  // A closed terminal may bring a second SIGHUP, from the shell.
+  sockets.ignore_signals([:hup, :int, :term], () => save(edit app, file)) catch e {
+    Log.line("dinner-gong: progress isn't saved: {e}")
+    return false
+  }
+
+  true
+}
+
+pub fn main() -> u8 {
+  options = cli.read<Options>("dinner-gong") catch e { return cli.report(e) }
+  file = if options.save is some(chosen) {
+    SaveFile.chosen(chosen.path())
+  } else {
+    SaveFile.usual()
+  }
+
+  progress = file.load() catch e { return io.report(1, "dinner-gong: can't load progress: {e}") }
+  var state = Screen(progress)
+  ending = run_on_screen(edit state, file) catch e {
+    _ = save_before_exit(edit state.app, file)
     return io.report(1, "dinner-gong: can't use the terminal: {e}")
   }
 
+  is_saved = save_before_exit(edit state.app, file)
   match ending {
-    :quit => 0
+    :quit => if is_saved { 0 } else { 1 }
     :interrupted => 130  // as a shell reports Ctrl-C
   }
 }

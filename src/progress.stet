@@ -30,3 +30,13 @@ pub fn Progress.keep_if_best(edit self, take win: Win) {
   if @bests.get(index) is some(best) and not win.is_better_than(best) { return }
   @bests[index] = win
 }
+
+// Takes the other's last yard, its games in the `played` yards, and whichever of its wins are
+// better.
+pub fn Progress.merge(edit self, other: Progress, played: Set<LevelIndex>) {
+  @last = other.last
+  for index in 0..levels.size {
+    if played.has(index) { @games[index] = other.games[index] }
+    if other.best(index) is some(win) { @keep_if_best(win) }
+  }
+}

@@ -90,7 +90,7 @@ fn App.act(edit self, action: Action) {
 }
 
 test "whatever is played is read back, apart from won games" (actions: List<Action>) {
-  var app = App()
+  var app = App(Progress())
   for action in actions.first_items(40) { app.act(action) }
   read_back = parse(format(app.progress))
   expect read_back.last == app.progress.last

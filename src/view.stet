@@ -12,6 +12,7 @@ import ./levels { LevelIndex }
 import ./menu
 import ./mind { Sound }
 import ./news
+import ./progress { Progress }
 import ./replay { Replay }
 import ./yard { Move }
 
@@ -39,9 +40,11 @@ type Pane = brief | hint | rules
 
 type Page = menu(selected: LevelIndex) | yard | replay(Replay)
 
-pub type Screen { app: App, page: Page = :menu(0), pane: Pane = :brief, previewed: Sound? = none }
+pub type Screen { pub app: App, page: Page, pane: Pane = :brief, previewed: Sound? = none }
 
-pub fn Screen.new() -> Screen { Screen { app: App.new() } }
+pub fn Screen.new(progress: Progress) -> Screen {
+  Screen { app: App(progress), page: :menu(progress.last else 0) }
+}
 
 // This runs again after every key or timer, so it changes the state only inside a handler.
 pub fn show(edit screen: Screen) {

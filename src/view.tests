@@ -1,14 +1,14 @@
 // A Session runs the view with no terminal.
 import ./animal { Kind }
 import ./art
-import ./helpers { after, solutions }
+import ./helpers { after, menu_record, solutions, typed }
 import ./levels { levels }
 import ./yard { Yard }
 
 type Player { state: Screen, session: ui.Session }
 
 fn Player.new(level: LevelIndex = 1, size: (Int, Int) = (80, 24)) -> Player {
-  var state = Screen.new()
+  var state = Screen(Progress())
   state.enter(level)
   Player { state, session: ui.Session.new(size) }
 }
@@ -19,8 +19,7 @@ fn Player.screen(edit self) -> Text {
 
 // Types these keys, where U, D, L and R are the arrows, and returns the screen.
 fn Player.press(edit self, keys: Str) -> Text {
-  vertical = keys.replace("D", "\x1b[B").replace("U", "\x1b[A")
-  @session.send_keys(vertical.replace("R", "\x1b[C").replace("L", "\x1b[D"))
+  @session.send_keys(typed(keys))
   @screen()
 }
 
@@ -405,11 +404,6 @@ test "the yard is drawn as large as fits" {
   )
   var player = Player(1, size)
   expect player.screen().contains(expected)
-}
-
-// Returns what follows the title in a yard's row of the menu.
-fn menu_record(screen: Str, level: LevelIndex) -> Text? {
-  (try screen.cut_text(levels[level].title).1).cut('\n').0.trim()
 }
 
 test "the menu says that a yard is in play if it isn't won, and differs from its start" {

@@ -1,44 +1,70 @@
 // Types into the built program, PROGRAM, on a terminal of its own, and checks what it draws.
 //
-// Keep this to starting, one yard and quitting. Test whole screens with a ui.Session.
+// Keep this to starting, one yard, saving and quitting. Test whole screens with a ui.Session.
 import exec
-import net
+import io
 import settings
 import tasks
 import extra/tui
 
-// Plays the program's output on `screen`, which is a terminal emulator, until that shows `text`.
-fn wait_for(terminal: net.Conn, edit screen: tui.Pane, text: Str) {
-  while not screen.frame(0).text().contains(text) {
-    output = tasks.limit_waits(10s, () => terminal.next()) catch _ { none }
-    _ = screen.push(output else panic("it didn't show {text}, but {screen.frame(0).text()}"))
-  }
-}
+// `screen` is a terminal emulator.
+type Run { child: exec.Child, screen: tui.Pane }
 
-fn main() {
+fn Run.new() -> Run {
   program = settings.program("PROGRAM") else panic("PROGRAM isn't set")
   options = exec.Start {
     input: :terminal,
     output: :terminal,
     rows: 24,
     columns: 80,
+    // A script starts in an empty folder.
+    settings: [exec.EnvVar { name: "XDG_STATE_HOME", value: "state" }],
     input_permit: exec.any_input(),
   }
 
-  // To pass arguments, write "{program} ARG" in place of `program`.
   :started(child) = exec.start(program, options) else panic("it didn't start")
-  terminal = Exec.stream(child, :input) else panic("it has no terminal")
-  var screen = tui.Pane.new(80, 24, 0)
-  wait_for(terminal, edit screen, "First Day")
-  terminal.add("\r".bytes)
-  wait_for(terminal, edit screen, "Yard 1")
+  var run = Run { child, screen: tui.Pane.new(80, 24, 0) }
+  run.wait_for("First Day")
+  run
+}
 
-  // Win the first yard. The last rush has to play out by the program's own timer.
-  terminal.add("RRgfRRgRRRRRRRRg".replace("R", "\x1b[C").bytes)
-  wait_for(terminal, edit screen, "Everybody's home")
+// Plays the program's output on the screen until that shows `text`.
+fn Run.wait_for(edit self, text: Str) {
+  terminal = Exec.stream(@child, :input) else panic("it has no terminal")
+  while not @screen.frame(0).text().contains(text) {
+    output = tasks.limit_waits(10s, () => terminal.next()) catch _ { none }
+    bytes = output else panic("it didn't show {text}, but {@screen.frame(0).text()}")
+    _ = @screen.push(bytes)
+  }
+}
+
+fn Run.press(edit self, keys: Str, expected: Str) {
+  terminal = Exec.stream(@child, :input) else panic("it has no terminal")
+  terminal.add(keys.replace("R", "\x1b[C").bytes)
+  @wait_for(expected)
+}
+
+fn Run.quit(self) {
+  terminal = Exec.stream(@child, :input) else panic("it has no terminal")
   terminal.add("q".bytes)
 
   // Read to the end, since it can't end while the terminal's buffer is full.
   while tasks.limit_waits(10s, () => terminal.next()) is not none {}
-  if not exec.wait_for_end(child) is :exited(0) { panic("it didn't end cleanly") }
+  if not exec.wait_for_end(@child) is :exited(0) { panic("it didn't end cleanly") }
 }
+
+fn expect_file(expected: Str) {
+  saved = io.read_text("state/dinner-gong/progress")
+  if saved != expected { panic("it saved {saved.first_bytes(200)}") }
+}
+
+// The last rush has to play out by the program's own timer.
+fn win_the_first_yard() {
+  var run = Run()
+  run.press("\r", "Yard 1")
+  run.press("RRgfRRgRRRRRRRRg", "Everybody's home")
+  run.quit()
+  expect_file("dinner-gong 1\nlast 1\nbest 1 RRgfRRgRRRRRRRRg\n")
+}
+
+fn main() { win_the_first_yard() }

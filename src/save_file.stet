@@ -1,0 +1,59 @@
+// Where progress is kept between runs, and how it gets there.
+import io
+import settings
+import ./levels { LevelIndex }
+import ./progress { Progress }
+import ./save_format
+
+// How long a save waits for another game's. The screen stands still meanwhile.
+const longest_wait = 500ms
+
+pub type SaveFile = chosen(Path) | in_state_folder(Path) | nowhere
+
+pub type Problem = bad_line(file: Text, number: Size) | no_state_folder
+
+pub Problem is Shown {
+  fn text(self) -> LogLine {
+    match self {
+      :bad_line(file, number) => "{file}: line {number} is bad"
+      :no_state_folder => "XDG_STATE_HOME and HOME aren't set, so choose a file with --save"
+    }
+  }
+}
+
+pub fn SaveFile.usual() -> SaveFile {
+  folder = settings.path("XDG_STATE_HOME/dinner-gong")
+    else settings.path("HOME/.local/state/dinner-gong")
+    else return :nowhere
+  :in_state_folder(folder)
+}
+
+fn SaveFile.path(self) -> Path? {
+  match self {
+    :chosen(path) => path
+    :in_state_folder(folder) => "{folder}/progress"
+    :nowhere => none
+  }
+}
+
+pub fn SaveFile.load(self) -> Progress {
+  path = @path() else return Progress()
+  contents = io.read(path) catch io.Error { reason: :missing, .. } { return Progress() }
+  parse(path, contents)
+}
+
+// Another game may share the file, so this adds to what's there now. `played` has the yards whose
+// games are to be replaced.
+pub fn SaveFile.save(self, progress: Progress, played: Set<LevelIndex>) {
+  path = @path() else fail Problem.no_state_folder
+  if self is :in_state_folder(folder) { io.make_folders(folder) }
+  io.update(path, wait: longest_wait, contents => {
+    var saved = parse(path, contents else [])
+    saved.merge(progress, played)
+    save_format.format(saved).into_bytes()
+  })
+}
+
+fn parse(path: Path, contents: [u8]) -> Progress {
+  save_format.parse(contents) catch bad { fail Problem.bad_line(path.display(), bad.number) }
+}

@@ -1,0 +1,187 @@
+// These tests run the real main on a simulated machine, with a terminal of 80 by 24.
+import extra/tui
+import server/scenarios { HostProcess, read_file, start_command, wait, write_file }
+import ./helpers { file_of, menu_record, typed }
+import ./main
+
+const example = "dinner-gong 1 / last 2 / best 1 RRgfRRgRRRRRRRRg / play 2 DrUUUwgf"
+
+fn on_machine(variables: [Str] = [], story: fn()) {
+  scenarios.run(main.main, autostart: false, settings: variables, story)
+}
+
+fn launch(arguments: Str = "--save progress") -> HostProcess {
+  game = start_command(arguments, has_terminal: true)
+  wait(100ms)
+  game
+}
+
+fn screen(game: HostProcess) -> Text {
+  var pane = tui.Pane.new(80, 24, 0)
+  _ = pane.push(game.terminal_output().bytes)
+  pane.frame(0).text()
+}
+
+// Types the keys, and allows the second that a save may take.
+fn press(game: HostProcess, keys: Str) {
+  game.type_text(typed(keys))
+  wait(1s)
+}
+
+// Types the keys with q straight after them, and returns the exit code.
+fn quit_after(game: HostProcess, keys: Str) -> Int? {
+  game.type_text(typed("{keys}q"))
+  game.wait_for_exit(5s)
+}
+
+fn expect_file(lines: Str) { expect read_file("progress") == file_of(lines) }
+
+test "a game carries on in the next run, and can be undone to its start" with scenarios {
+  on_machine(() => {
+    expect quit_after(launch(), "\rRRg") == 0
+    expect_file("dinner-gong 1 / last 1 / play 1 RRg")
+
+    game = launch()
+    expect menu_record(screen(game), 0) == "par 3   in play"
+    press(game, "\r")
+    expect screen(game).count("goat  ♪ 0 ?") == 2 and screen(game).contains("Noises 1")
+    expect not screen(game).contains("BONNNG")
+    press(game, "f")
+    expect screen(game).count("goat  ♪[3]") == 2
+    expect quit_after(game, "uuuu") == 0
+    expect_file("dinner-gong 1 / last 1")
+  })
+}
+
+test "a win, a restart and the last yard are kept for the next run" with scenarios {
+  on_machine(() => {
+    expect quit_after(launch(), "\rRRgfRRgRRRRRRRRg\rrDrUUUwgff") == 0
+    expect_file(example)
+
+    game = launch()
+    expect menu_record(screen(game), 0) == "par 3   won with 3 noises ★"
+    press(game, "\ruuuuuuu")
+    expect screen(game).contains("Yard 2") and screen(game).contains("Pg2 @ ")
+  })
+}
+
+test "several yards are kept at once, and a lost one stays lost" with scenarios {
+  on_machine(() => {
+    game = launch()
+    press(game, "DDDDDDDD\rLg\x1b")
+    press(game, "UUUUUUUU\rR\x1b")
+    expect menu_record(screen(game), 0) == "par 3   in play"
+    expect menu_record(screen(game), 8) == "par 7   in play"
+    press(game, "DDDDDDDD\r")
+    expect screen(game).contains("supper is ruined")
+    expect quit_after(game, "u") == 0
+    expect_file("dinner-gong 1 / last 9 / play 1 R / play 9 L")
+  })
+}
+
+test "only a better win replaces the best, even if it's cut short by Ctrl-C" with scenarios {
+  on_machine(() => {
+    game = launch()
+    press(game, "\rpRRgfRRgRRRRRRRRg\x1b")
+    expect menu_record(screen(game), 0) == "par 3   won with 4 noises"
+    for detour in ["RL", "UD"] {
+      press(game, "\r{detour}RRgfRRgRRRRRRRRg\x1b")
+      expect_file("dinner-gong 1 / last 1 / best 1 RLRRgfRRgRRRRRRRRg")
+    }
+
+    press(game, "\rgrRRgfRRgRRRRRRRRg\x03")
+    expect game.exit_code() == 130
+    expect_file("dinner-gong 1 / last 1 / best 1 RRgfRRgRRRRRRRRg")
+
+    next = launch()
+    press(next, "\rR\x1b")
+    expect menu_record(screen(next), 0) == "par 3   won with 3 noises ★, in play"
+  })
+}
+
+test "a saved win can be replayed, which leaves the file as it was" with scenarios {
+  on_machine(() => {
+    write_file("progress", file_of(example))
+    game = launch()
+    listed = screen(game)
+    press(game, "v")
+    expect screen(game) == listed
+    press(game, "UvRRRR")
+    fed = screen(game)
+    expect fed.contains("Replay 1: First Day") and fed.count("goat  ♪[3]") == 2
+    press(game, "gur")
+    expect screen(game) == fed
+    press(game, "L")
+    expect screen(game).count("goat  ♪ 0 ?") == 2
+    press(game, "R".repeat(20))
+    expect screen(game).contains("Everybody's home")
+    press(game, "\r")
+    expect screen(game) == listed and quit_after(game, "") == 0
+    expect_file(example)
+  })
+}
+
+test "nothing is written until something changes" with scenarios {
+  on_machine(() => {
+    write_file("progress", file_of("dinner-gong 1 / last 1 / best 1 RRgfRRgRRRRRRRRg"))
+    game = launch()
+    scenarios.remove_file("progress")
+    press(game, "vRRRR\x1b")
+    press(game, "\rLsureh?\x1b")
+    expect quit_after(game, "D") == 0 and read_file("progress") is none
+  })
+}
+
+test "a change is saved within a second, however steadily keys keep coming" with scenarios {
+  on_machine(() => {
+    game = launch()
+    press(game, "\r")
+    for _ in 0..20 {
+      game.type_text("p")
+      wait(50ms)
+    }
+
+    expect read_file("progress") is some(text) and text.contains("play 1 p")
+  })
+}
+
+test "a move that's just been made is saved, however the game is ended" with scenarios {
+  ending = each("SIGTERM", "SIGHUP", "end of input")
+  on_machine(() => {
+    game = launch()
+    game.type_text(typed("\rRRgfRRg"))
+    wait(20ms)
+    expect read_file("progress") is none
+    match ending {
+      "SIGTERM" => game.signal(:term)
+      "SIGHUP" => game.signal(:hup)
+      else => game.close_input()
+    }
+
+    expect game.wait_for_exit(5s) is not none
+    expect_file("dinner-gong 1 / last 1 / play 1 RRgfRRg")
+  })
+}
+
+test "without --save, the file is in the state folder, which is made as needed" with scenarios {
+  (variable, folder) = each(
+    ("XDG_STATE_HOME=/state", "/state"),
+    ("XDG_STATE_HOME=", "/cook/.local/state"),
+    ("OTHER=1", "/cook/.local/state"),
+  )
+  on_machine(["HOME=/cook", variable], () => {
+    for _ in 0..2 { expect quit_after(launch(""), "\rR") == 0 }
+    expect read_file("{folder}/dinner-gong/progress")
+      == file_of("dinner-gong 1 / last 1 / play 1 RR")
+  })
+}
+
+test "two games on one file keep each other's progress" with scenarios {
+  on_machine(() => {
+    (first, second) = (launch(), launch())
+    expect quit_after(first, "\rRRgfRRgRRRRRRRRg\rD") == 0
+    press(second, "\rpRRgfRRgRRRRRRRRg\x1b")
+    expect quit_after(second, "DDDDDDDD\rL") == 0
+    expect_file("dinner-gong 1 / last 9 / best 1 RRgfRRgRRRRRRRRg / play 2 D / play 9 L")
+  })
+}
