@@ -8,7 +8,8 @@ import ./yard { Move }
 pub type App {
   pub readonly progress: Progress,
   pub readonly played: Set<LevelIndex> = Set(),  // the yards whose steps have changed since a save
-  pub readonly is_save_due: Bool = false,
+  pub readonly is_save_due: Bool = false,  // Something has changed since a save was last tried.
+  pub readonly has_save_failed: Bool = false,
 }
 
 pub fn App.new(take progress: Progress) -> App { App { progress } }
@@ -43,4 +44,10 @@ fn App.change_game(edit self, change: fn(edit Game)) {
   @progress.keep_game(game)
 }
 
-pub fn App.note_saved(edit self) { (@played, @is_save_due) = (Set(), false) }
+pub fn App.is_saved(self) -> Bool { not @is_save_due and not @has_save_failed }
+
+pub fn App.note_saved(edit self) {
+  (@played, @is_save_due, @has_save_failed) = (Set(), false, false)
+}
+
+pub fn App.note_failed_save(edit self) { (@is_save_due, @has_save_failed) = (false, true) }

@@ -1,6 +1,6 @@
 // What the game tells the player about how it works.
 import extra/term_ui as ui
-import extra/tui { Run }
+import extra/tui { Run, Style }
 import ./art { Scale, Sprite }
 import ./ground { Tile }
 import ./mind { Sound, max_trust, trust_gained, trust_lost }
@@ -21,6 +21,12 @@ pub fn show_rules() {
   ] {
     ui.label(rule)
   }
+}
+
+// Ends a row of keys, where every screen has room to spare.
+pub fn save_notice(has_save_failed: Bool) -> List<Run> {
+  if not has_save_failed { return [] }
+  [Run { text: "Not saved", style: Style { color: :red, bold: true } }]
 }
 
 table caption(tile: Tile) -> Str? {

@@ -36,7 +36,7 @@ fn run_on_screen(edit state: Screen, file: SaveFile) -> ui.Ending {
     ui.run(edit state, (edit draft, edit provider) => with ui.View = edit provider {
       view.show(edit draft)
       if draft.app.is_save_due and ui.every("save", save_delay) {
-        save(edit draft.app, file) catch _ {}  // Play goes on, and the save stays due.
+        save(edit draft.app, file) catch _ { draft.app.note_failed_save() }
       }
     })
   })
@@ -48,7 +48,7 @@ fn run_on_screen(edit state: Screen, file: SaveFile) -> ui.Ending {
 
 // Returns whether all progress is saved, and otherwise says why not.
 fn save_before_exit(edit app: App, file: SaveFile) -> Bool {
-  if not app.is_save_due { return true }
+  if app.is_saved() { return true }
 
   // A closed terminal may bring a second SIGHUP, from the shell.
   sockets.ignore_signals([:hup, :int, :term], () => save(edit app, file)) catch e {

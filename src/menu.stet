@@ -1,6 +1,8 @@
 // The title page, where the player chooses a yard.
 import extra/term_ui as ui
-import extra/tui { Style }
+import extra/tui { Run, Style }
+import ./app { App }
+import ./guide
 import ./levels { LevelIndex, levels }
 import ./progress { Progress }
 
@@ -23,7 +25,8 @@ const ending = """
   """
 
 // Returns the yard that's selected once the list has handled its keys.
-pub fn show(progress: Progress, selected: LevelIndex) -> LevelIndex {
+pub fn show(app: App, selected: LevelIndex) -> LevelIndex {
+  progress = app.progress
   var chosen = selected
   ui.column(width: :at_most(80), height: :fill, gap: 1, padding: (2, 1), () => {
     ui.column(() => {
@@ -32,7 +35,13 @@ pub fn show(progress: Progress, selected: LevelIndex) -> LevelIndex {
 
     ui.text((if has_won_all(progress) { ending } else { story }).replace("\n", " "))
     chosen = ui.list("yards", levels.size, selected, index => ui.label(entry(progress, index)))
-    ui.label("↑↓ choose   Enter play   v replay best win   q quit", style: Style { dim: true })
+    keys: List<Run> = [
+      Run {
+        text: "↑↓ choose   Enter play   v replay best win   q quit   ",
+        style: Style { dim: true },
+      },
+    ]
+    ui.styled_text(keys + guide.save_notice(app.has_save_failed), wraps: false)
   })
 
   chosen

@@ -1,6 +1,8 @@
 // These tests run the real main on a simulated machine, with a terminal of 80 by 24.
 import extra/tui
-import server/scenarios { HostProcess, read_file, start_command, wait, write_file }
+import server/scenarios {
+  HostProcess, read_file, remove_file, set_disk_fault, start_command, wait, write_file,
+}
 import ./helpers { file_of, menu_record, typed }
 import ./main
 
@@ -125,7 +127,7 @@ test "nothing is written until something changes" with scenarios {
   on_machine(() => {
     write_file("progress", file_of("dinner-gong 1 / last 1 / best 1 RRgfRRgRRRRRRRRg"))
     game = launch()
-    scenarios.remove_file("progress")
+    remove_file("progress")
     press(game, "vRRRR\x1b")
     press(game, "\rLsureh?\x1b")
     expect quit_after(game, "D") == 0 and read_file("progress") is none
@@ -183,5 +185,84 @@ test "two games on one file keep each other's progress" with scenarios {
     press(second, "\rpRRgfRRgRRRRRRRRg\x1b")
     expect quit_after(second, "DDDDDDDD\rL") == 0
     expect_file("dinner-gong 1 / last 9 / best 1 RRgfRRgRRRRRRRRg / play 2 D / play 9 L")
+  })
+}
+
+test "a bad file stops the game before it takes the screen, and is left as it was" with scenarios {
+  (lines, named) = each(
+    ("dinner-gong 1 / last 1 / best 1 RRgf", "line 3"),
+    ("dinner-gong 1 / last 1 / play 1 L", "line 3"),
+    ("dinner-gong 1 / last 1 / play 1 RRgfRRgRRRRRRRRg", "line 3"),
+    ("dinner-gong 1 / last 1 / play 1 Ru", "line 3"),
+    ("dinner-gong 1 / last 1 / play 11 R", "line 3"),
+    ("dinner-gong 2 / last 1", "line 1"),
+  )
+  on_machine(() => {
+    write_file("progress", file_of(lines))
+    game = launch()
+    expect game.exit_code() == 1 and not game.terminal_output().contains("\x1b")
+    expect game.stderr().contains("\"progress\": {named} ")
+    expect_file(lines)
+  })
+}
+
+test "a file that can't be read stops the game" with scenarios {
+  on_machine(() => {
+    write_file("folder/other", "")
+    game = launch("--save folder")
+    expect game.exit_code() == 1 and game.stderr().contains("\"folder\"")
+  })
+}
+
+test "play goes on if a save fails, and the next change saves it all" with scenarios {
+  on_machine(() => {
+    expect quit_after(launch("--save barn/progress"), "") == 0
+
+    quitter = launch("--save barn/progress")
+    expect quit_after(quitter, "\rR") == 1
+    expect quitter.stderr().contains("\"barn/progress\": no such file or folder")
+
+    game = launch("--save barn/progress")
+    press(game, "\rR")
+    expect screen(game).contains("Not saved")
+    write_file("barn/other", "")
+    press(game, "R")
+    expect not screen(game).contains("Not saved")
+    expect read_file("barn/progress") == file_of("dinner-gong 1 / last 1 / play 1 RR")
+  })
+}
+
+test "quitting tries a failed save again, with every yard that's been played" with scenarios {
+  on_machine(() => {
+    game = launch()
+    set_disk_fault(:full)
+    press(game, "\rR\x1b")
+    press(game, "D\rD\x1b")
+    expect screen(game).contains("Not saved")
+    set_disk_fault(:ok)
+    expect quit_after(game, "") == 0
+    expect_file("dinner-gong 1 / last 2 / play 1 R / play 2 D")
+  })
+}
+
+test "the game can be played with nowhere to save" with scenarios {
+  on_machine(["HOME="], () => {
+    game = launch("")
+    press(game, "\rR")
+    expect screen(game).contains("Not saved")
+    expect quit_after(game, "") == 1 and game.stderr().contains("HOME aren't set")
+  })
+}
+
+test "a file that goes bad during play is never overwritten" with scenarios {
+  on_machine(() => {
+    game = launch()
+    press(game, "\rR")
+    bad = "dinner-gong 1 / last 1 / play 1 L"  // The save would replace this very line.
+    write_file("progress", file_of(bad))
+    press(game, "R")
+    expect screen(game).contains("Not saved")
+    expect quit_after(game, "") == 1 and game.stderr().contains("line 3")
+    expect_file(bad)
   })
 }

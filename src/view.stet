@@ -58,7 +58,7 @@ pub fn show(edit screen: Screen) {
 }
 
 fn menu_page(edit screen: Screen, selected: LevelIndex) {
-  chosen = menu.show(screen.app.progress, selected)
+  chosen = menu.show(screen.app, selected)
   screen.page = :menu(chosen)
   if ui.is_pressed(:enter) { screen.enter(chosen) }
   if ui.is_pressed(:char('v')) { screen.open_replay(chosen) }
@@ -195,7 +195,7 @@ fn show_footer(screen: Screen) {
     (moves, key_runs([("u", "undo"), ("r", "restart")]) + shared)
   }
 
-  ui.styled_text(upper, wraps: false)
+  ui.styled_text(upper + guide.save_notice(screen.app.has_save_failed), wraps: false)
   ui.styled_text(lower, wraps: false)
 }
 

@@ -393,6 +393,8 @@ test "the whole game can be played through" {
   for solution in solutions { _ = player.press("{solution}\r") }
   expect player.screen().contains("the hands eat in peace")
   expect player.screen().count("noises ★") == levels.size
+  player.state.app.note_failed_save()
+  expect player.screen().contains("Not saved") and player.screen().count("noises ★") == levels.size
 }
 
 test "the yard is drawn as large as fits" {
@@ -510,4 +512,16 @@ test "a small terminal shows the replay's ledger" {
   var player = Player.replaying(0, (40, 12))
   expect shown_trusts(player.screen(), :goat, 0) == [0, 0, 0]
   expect shown_trusts(player.press("RRRR"), :goat, 0) == [3, 0, 0]
+}
+
+test "every screen shows that a save has failed, and hides nothing for it" {
+  (level, size): (LevelIndex, (Int, Int)) = (each(0, 9), each((80, 24), (110, 33)))
+  var player = Player.replaying(level, size)
+  page = each("replay", "menu", "yard")
+  if page != "replay" { _ = player.press("\x1b") }
+  if page == "yard" { _ = player.press("\r") }
+  before = player.press(each("", "UUgf?ee", "h{"R".repeat(52)}"))
+  player.state.app.note_failed_save()
+  expect player.screen().contains("Not saved") and not before.contains("…")
+  expect unwrapped(player.screen().replace("Not saved", "")) == unwrapped(before)
 }
