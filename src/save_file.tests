@@ -1,4 +1,5 @@
 // These tests run the real main on a simulated machine, with a terminal of 80 by 24.
+import tasks
 import extra/tui
 import server/scenarios {
   HostProcess, read_file, remove_file, set_disk_fault, start_command, wait, write_file,
@@ -264,5 +265,76 @@ test "a file that goes bad during play is never overwritten" with scenarios {
     expect screen(game).contains("Not saved")
     expect quit_after(game, "") == 1 and game.stderr().contains("line 3")
     expect_file(bad)
+  })
+}
+
+test "a save leaves another game's yard alone, unless it's been played since the last"
+    with scenarios {
+  (keys, expected) =
+    each(("", " / play 1 U"), ("s", " / play 1 U"), ("r", " / play 1 Rr"), ("u", ""))
+  on_machine(() => {
+    (first, second) = (launch(), launch())
+    press(first, "\rR")
+    press(second, "\rU")
+    press(first, "{keys}\x1b")
+    press(first, "D\r")
+    expect_file("dinner-gong 1 / last 2{expected}")
+  })
+}
+
+test "entering a won yard afresh leaves another game's moves there" with scenarios {
+  on_machine(() => {
+    (first, second) = (launch(), launch())
+    press(first, "\rRRgfRRgRRRRRRRRg\r\x1b")
+    press(second, "\rU")
+    press(first, "U\r")
+    expect_file("dinner-gong 1 / last 1 / best 1 RRgfRRgRRRRRRRRg / play 1 U")
+  })
+}
+
+test "another game's win is replaced by a better one, but not by a tie" with scenarios {
+  (detour, kept) = each(("UD", "RL"), ("", ""))
+  on_machine(() => {
+    (first, second) = (launch(), launch())
+    press(first, "\rRLRRgfRRgRRRRRRRRg")
+    press(second, "\r{detour}RRgfRRgRRRRRRRRg")
+    press(first, "\r")
+    expect_file("dinner-gong 1 / last 2 / best 1 {kept}RRgfRRgRRRRRRRRg")
+  })
+}
+
+test "when two games save at once, each is saved or says that it had to give way" with scenarios {
+  on_machine(() => {
+    games = [launch(), launch()]
+    (keys, lines) = (["\rR", "D\rD"], ["play 1 R\n", "play 2 D\n"])
+    codes = simulate(only: [], () => tasks.map_index(2, i => quit_after(games[i], keys[i])))
+    expect codes.has(0)
+    for i in 0..2 {
+      expect read_file("progress")?.contains(lines[i]) == (codes[i] == 0)
+      expect codes[i] == 0 or (codes[i] == 1 and games[i].stderr().contains("busy"))
+    }
+  })
+}
+
+test "a crash or a failing disk never leaves half a save" with scenarios {
+  on_machine(() => {
+    expect quit_after(launch(), "\rRRgfRRgRRRRRRRR") == 0
+    before = read_file("progress")
+    game = launch()
+    code = simulate(() => quit_after(game, "\rg"))
+    expect read_file("progress") == file_of("dinner-gong 1 / last 1 / best 1 RRgfRRgRRRRRRRRg")
+      or (read_file("progress") == before and code != 0)
+  })
+}
+
+test "SIGTERM during a slow save loses nothing" with scenarios {
+  on_machine(() => {
+    game = launch()
+    set_disk_fault(:slow(300ms))
+    game.type_text(typed(each("\rRRg", "\rRRgq")))
+    wait(each(250ms, 550ms))
+    game.signal(:term)
+    expect game.wait_for_exit(5s) is not none
+    expect_file("dinner-gong 1 / last 1 / play 1 RRg")
   })
 }
