@@ -50,5 +50,5 @@
 - If the file is removed during play, the next save has every best win that the game knows, but only the `play` lines that it has changed since it last saved.
 - A line of the file has single spaces and a plain number. A blank line, a carriage return or a yard such as "01" is malformed.
 - An empty XDG_STATE_HOME or HOME counts as unset. With neither, and no `--save`, a save has nowhere to go.
-- A save fails if another game holds the file for over half a second.
+- A save fails if another game holds the file for over half a second, or for over 3 seconds when this one is ending.
 - If Ctrl-C or a signal leaves progress unsaved, the game says why, as after `q`, but ends as that key or signal always does.

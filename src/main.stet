@@ -25,8 +25,13 @@ const save_delay = 200ms
 // How long the program has to finish after a signal such as SIGTERM.
 const time_to_stop = 5s
 
-fn save(edit app: App, file: SaveFile) {
-  file.save(app.progress, app.played)
+// How long a save waits for another game's. In play, the screen stands still meanwhile. The last
+// save has no second chance, but has to fit in the time to stop.
+const wait_in_play = 500ms
+const wait_at_exit = 3s
+
+fn save(edit app: App, file: SaveFile, wait: Duration) {
+  file.save(app.progress, app.played, wait)
   app.note_saved()
 }
 
@@ -36,7 +41,7 @@ fn run_on_screen(edit state: Screen, file: SaveFile) -> ui.Ending {
     ui.run(edit state, (edit draft, edit provider) => with ui.View = edit provider {
       view.show(edit draft)
       if draft.app.is_save_due and ui.every("save", save_delay) {
-        save(edit draft.app, file) catch _ { draft.app.note_failed_save() }
+        save(edit draft.app, file, wait_in_play) catch _ { draft.app.note_failed_save() }
       }
     })
   })
@@ -51,7 +56,7 @@ fn save_before_exit(edit app: App, file: SaveFile) -> Bool {
   if app.is_saved() { return true }
 
   // A closed terminal may bring a second SIGHUP, from the shell.
-  sockets.ignore_signals([:hup, :int, :term], () => save(edit app, file)) catch e {
+  sockets.ignore_signals([:hup, :int, :term], () => save(edit app, file, wait_at_exit)) catch e {
     Log.line("dinner-gong: progress isn't saved: {e}")
     return false
   }

@@ -5,9 +5,6 @@ import ./levels { LevelIndex }
 import ./progress { Progress }
 import ./save_format
 
-// How long a save waits for another game's. The screen stands still meanwhile.
-const longest_wait = 500ms
-
 pub type SaveFile = chosen(Path) | in_state_folder(Path) | nowhere
 
 pub type Problem = bad_line(file: Text, number: Size) | no_state_folder
@@ -43,11 +40,11 @@ pub fn SaveFile.load(self) -> Progress {
 }
 
 // Another game may share the file, so this adds to what's there now. `played` has the yards whose
-// games are to be replaced.
-pub fn SaveFile.save(self, progress: Progress, played: Set<LevelIndex>) {
+// games are to be replaced, and `wait` is how long to wait for that game's save to end.
+pub fn SaveFile.save(self, progress: Progress, played: Set<LevelIndex>, wait: Duration) {
   path = @path() else fail Problem.no_state_folder
   if self is :in_state_folder(folder) { io.make_folders(folder) }
-  io.update(path, wait: longest_wait, contents => {
+  io.update(path, wait: wait, contents => {
     var saved = parse(path, contents else [])
     saved.merge(progress, played)
     save_format.format(saved).into_bytes()

@@ -338,3 +338,17 @@ test "SIGTERM during a slow save loses nothing" with scenarios {
     expect_file("dinner-gong 1 / last 1 / play 1 RRg")
   })
 }
+
+test "another game's slow save doesn't hold up play, but quitting waits for it" with scenarios {
+  on_machine(() => {
+    (first, second) = (launch(), launch())
+    set_disk_fault(:slow(3s))
+    first.type_text(typed("\rR"))
+    wait(300ms)
+    set_disk_fault(:ok)
+    press(second, "D\rD")
+    expect screen(second).contains("Not saved")
+    expect quit_after(second, "") == 0
+    expect_file("dinner-gong 1 / last 2 / play 1 R / play 2 D")
+  })
+}
