@@ -28,18 +28,6 @@ pub fn Game.new(level_index: LevelIndex) -> Game {
   Game { level_index, at_rest: Frozen.of(levels[level_index].start()) }
 }
 
-// Returns none if a move is refused, or a restart changes nothing.
-pub fn Game.from_steps(level_index: LevelIndex, steps: [Step]) -> Game? {
-  var game = Game(level_index)
-  for done, step in steps {
-    game.take_step(step)
-    if game.steps.size == done { return none }
-  }
-
-  game.hush()
-  game
-}
-
 pub fn Game.level(self) -> Level { levels[@level_index] }
 
 // Returns the yard as the player sees it now.
@@ -118,6 +106,23 @@ pub fn Game.take_step(edit self, step: Step) {
     :move(move) => @play(move)
     :restart => @restart()
   }
+}
+
+// Returns the game that these steps make from this yard's start, or none if a move is refused or a
+// restart changes nothing. Those that this game began with too aren't played again.
+pub fn Game.with_steps(self, steps: [Step]) -> Game? {
+  var same = 0
+  while same < steps.size and @steps.get(same) == steps[same] { same += 1 }
+
+  var game = copy self
+  while game.steps.size > same { game.undo() }
+  for done in same..steps.size {
+    game.take_step(steps[done])
+    if game.steps.size == done { return none }
+  }
+
+  game.hush()
+  game
 }
 
 fn Game.record(edit self, step: Step, take after: Yard) {

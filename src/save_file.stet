@@ -36,7 +36,7 @@ fn SaveFile.path(self) -> Path? {
 pub fn SaveFile.load(self) -> Progress {
   path = @path() else return Progress()
   contents = io.read(path) catch io.Error { reason: :missing, .. } { return Progress() }
-  parse(path, contents)
+  parse(path, contents, Progress())
 }
 
 // Another game may share the file, so this adds to what's there now. `played` has the yards whose
@@ -45,12 +45,12 @@ pub fn SaveFile.save(self, progress: Progress, played: Set<LevelIndex>, wait: Du
   path = @path() else fail Problem.no_state_folder
   if self is :in_state_folder(folder) { io.make_folders(folder) }
   io.update(path, wait: wait, contents => {
-    var saved = parse(path, contents else [])
+    var saved = parse(path, contents else [], progress)
     saved.merge(progress, played)
     save_format.format(saved).into_bytes()
   })
 }
 
-fn parse(path: Path, contents: [u8]) -> Progress {
-  save_format.parse(contents) catch bad { fail Problem.bad_line(path.display(), bad.number) }
+fn parse(path: Path, contents: [u8], known: Progress) -> Progress {
+  save_format.parse(contents, known) catch bad { fail Problem.bad_line(path.display(), bad.number) }
 }

@@ -62,8 +62,9 @@ fn line_of_steps(kind: Str, index: LevelIndex, steps: [Step]) -> Text {
   line + "\n"
 }
 
-// Fails with the first line that's bad.
-pub fn parse(contents: [u8]) -> Progress {
+// Fails with the first line that's bad. `known` only saves time, by sparing the steps that its
+// games have already taken.
+pub fn parse(contents: [u8], known: Progress = Progress()) -> Progress {
   var progress = Progress()
   if contents.is_empty() { return progress }
   text = contents.utf8_lossy()  // A byte that isn't text makes its line malformed.
@@ -73,7 +74,7 @@ pub fn parse(contents: [u8]) -> Progress {
   var previous: (Int, Int)? = none
   for at in 1..lines.size {
     bad = BadLine { number: at + 1 }
-    entry = parse_entry(lines[at]) else fail bad
+    entry = parse_entry(lines[at], known) else fail bad
     if previous is some(place) and entry.place() <= place { fail bad }
     previous = entry.place()
     match take entry {
@@ -95,13 +96,13 @@ fn Entry.place(self) -> (Int, Int) {
   }
 }
 
-fn parse_entry(line: Str) -> Entry? {
+fn parse_entry(line: Str, known: Progress) -> Entry? {
   match line.split(' ').list() {
     ["last", number] => :last(try parse_yard(number))
     ["best", number, letters] if not letters.has('r') =>
-      :best(try (try parse_game(number, letters)).win())
+      :best(try (try parse_game(number, letters, known)).win())
     ["play", number, letters] if not letters.is_empty() => {
-      game = try parse_game(number, letters)
+      game = try parse_game(number, letters, known)
       if game.is_won() { none } else { :play(game) }
     }
     else => none
@@ -113,8 +114,8 @@ fn parse_yard(number: Str) -> LevelIndex? {
   LevelIndex.of(try number.parse_digits(10) - 1)
 }
 
-fn parse_game(number: Str, letters: Str) -> Game? {
+fn parse_game(number: Str, letters: Str, known: Progress) -> Game? {
   var steps = List<Step>()
   for letter in letters.chars { steps.push(try step_for(letter)) }
-  Game.from_steps(try parse_yard(number), steps)
+  known.game(try parse_yard(number)).with_steps(steps)
 }

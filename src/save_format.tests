@@ -107,3 +107,14 @@ test "a damaged file is refused, unless it's one that the game could write" {
   read_back = parse(contents) catch _ { return }
   expect format(read_back).bytes == contents
 }
+
+test "the games that are known make no difference to what's read" (
+  before: List<Action>,
+  since: List<Action>,
+) {
+  var app = App(parse(file_of(example)))
+  for action in before.first_items(20) { app.act(action) }
+  text = format(app.progress)
+  for action in since.first_items(20) { app.act(action) }
+  expect parse(text, app.progress) == parse(text)
+}

@@ -53,8 +53,10 @@ fn Run.quit(self) {
   if not exec.wait_for_end(@child) is :exited(0) { panic("it didn't end cleanly") }
 }
 
+fn save_path() -> Path { "state/dinner-gong/progress" }
+
 fn expect_file(expected: Str) {
-  saved = io.read_text("state/dinner-gong/progress")
+  saved = io.read_text(save_path())
   if saved != expected { panic("it saved {saved.first_bytes(200)}") }
 }
 
@@ -67,4 +69,18 @@ fn win_the_first_yard() {
   expect_file("dinner-gong 1\nlast 1\nbest 1 RRgfRRgRRRRRRRRg\n")
 }
 
-fn main() { win_the_first_yard() }
+// Each of the ten yards has 10,000 steps.
+fn carry_on_a_long_game() {
+  var saved = "dinner-gong 1\nlast 10"
+  for yard in 1..=10 { saved.add("\nplay {yard} {"UDpr".repeat(2500)}") }
+  io.save(save_path(), "{saved}\n")
+  var run = Run()
+  run.press("\ruw", "Noises 2")
+  run.quit()
+  expect_file("{saved.trim_suffix("r")}w\n")
+}
+
+fn main() {
+  win_the_first_yard()
+  carry_on_a_long_game()
+}
