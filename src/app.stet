@@ -11,6 +11,12 @@ pub type App {
   pub readonly is_save_due: Bool = false,  // Something has changed since a save was last tried.
   pub readonly has_save_failed: Bool = false,
 }
+  // Nothing else drops a move that could be taken back, in any yard.
+  claim every pub method except [enter, undo] {
+    every yard: LevelIndex {
+      (old @progress).game(yard).steps.is_prefix_of(@progress.game(yard).steps)
+    }
+  }
 
 pub fn App.new(take progress: Progress) -> App { App { progress } }
 
@@ -19,6 +25,11 @@ pub fn App.game(self) -> read Game { @progress.game(@progress.last else 0) }
 
 // A yard carries on from where it was left, unless it's won.
 pub fn App.enter(edit self, index: LevelIndex) {
+  claim every yard: LevelIndex {
+    @progress.game(yard).steps == (old @progress).game(yard).steps
+      or (yard == index and (old @progress).game(yard).at_rest.phase is :won)
+  }
+
   if @progress.last != index { @is_save_due = true }
   @progress.keep_last(index)
   var game = if @game().is_won() { Game(index) } else { copy @game() }

@@ -1,4 +1,6 @@
 // One yard's game: the steps taken in it, and taking them back. It knows nothing about the screen.
+part outcome
+
 import ./levels { Level, LevelIndex, levels }
 import ./yard { Move, Refusal, Yard }
 
@@ -18,6 +20,10 @@ pub type Game {
   past: List<Frozen<Yard>> = [],  // the yard before each step
   in_motion: Yard? = none,        // how far the rush or the charge has been watched
 }
+  // The yard, and each one that undo goes back to, is where the steps so far lead.
+  claim @past.size == @steps.size and outcome(@level_index, @steps) == @at_rest.value
+  claim every done, earlier in @past { outcome(@level_index, @steps[..done]) == earlier.value }
+
   // Undo never goes back to the middle of a rush or a charge.
   claim not @at_rest.is_in_motion() and every earlier in @past { not earlier.is_in_motion() }
 
@@ -102,6 +108,13 @@ pub fn Game.restart(edit self) {
 }
 
 pub fn Game.take_step(edit self, step: Step) {
+  claim @steps
+    == if outcome(@level_index, old @steps + [step]) is none {
+      old @steps
+    } else {
+      old @steps + [step]
+    }
+
   match step {
     :move(move) => @play(move)
     :restart => @restart()
@@ -111,12 +124,25 @@ pub fn Game.take_step(edit self, step: Step) {
 // Returns the game that these steps make from this yard's start, or none if a move is refused or a
 // restart changes nothing. Those that this game began with too aren't played again.
 pub fn Game.with_steps(self, steps: [Step]) -> Game? {
+  claim if result is some(game) { game.level_index == @level_index and game.steps == steps }
+
   var same = 0
-  while same < steps.size and @steps.get(same) == steps[same] { same += 1 }
+  while same < steps.size and @steps.get(same) == steps[same] {
+    invariant 0 <= same <= min(steps.size, @steps.size) and @steps[..same] == steps[..same]
+
+    same += 1
+  }
 
   var game = copy self
-  while game.steps.size > same { game.undo() }
+  while game.steps.size > same {
+    invariant same <= game.steps.size and game.steps[..same] == steps[..same]
+
+    game.undo()
+  }
+
   for done in same..steps.size {
+    invariant game.steps == steps[..done]
+
     game.take_step(steps[done])
     if game.steps.size == done { return none }
   }
@@ -126,6 +152,8 @@ pub fn Game.with_steps(self, steps: [Step]) -> Game? {
 }
 
 fn Game.record(edit self, step: Step, take after: Yard) {
+  proved require outcome(@level_index, @steps + [step]) == after and not after.is_in_motion()
+
   @steps.push(step)
   @past.push(replace(edit @at_rest, Frozen.of(after)))
 }
@@ -136,11 +164,18 @@ pub type Win {
   pub readonly steps: List<Step>,
   pub readonly noises: Size,
 }
+  claim outcome(@level_index, @steps) is some(yard)
+    and yard.phase is :won
+    and yard.noises == @noises
+  claim not @steps.has(:restart)
 
 // Returns the moves since the last restart, if they've won the yard.
 pub fn Game.win(self) -> Win? {
+  claim (result is not none) == (@at_rest.phase is :won)
+
   if not @is_won() { return none }
   first = if @steps.find_last_where(step => step is :restart) is some(at) { at + 1 } else { 0 }
+  proof restart_forgets(@level_index, @steps, first)
   Win { level_index: @level_index, steps: copy @steps[first..], noises: @at_rest.noises }
 }
 

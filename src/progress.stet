@@ -8,6 +8,18 @@ pub type Progress {
   bests: Map<LevelIndex, Win> = Map(),
 }
   claim @games.size == levels.size and every index, game in @games { game.level_index == index }
+  claim every index, best in @bests { best.level_index == index }
+
+  // A best win is never lost, and only a better one replaces it.
+  claim every method {
+    every index, was in old @bests {
+      @bests.get(index) is some(now) and (now == was or beats(now, was))
+    }
+  }
+
+spec fn beats(one: Win, other: Win) -> Bool {
+  one.noises < other.noises or (one.noises == other.noises and one.steps.size < other.steps.size)
+}
 
 pub fn Progress.new() -> Progress {
   Progress { games: List.filled_by(levels.size, index => Frozen.of(Game(index))) }
@@ -26,6 +38,8 @@ pub fn Progress.keep_game(edit self, take game: Game) {
 
 // In a tie, the earlier win stays.
 pub fn Progress.keep_if_best(edit self, take win: Win) {
+  claim @bests.get(win.level_index) is some(kept) and not beats(win, kept)
+
   index = win.level_index
   if @bests.get(index) is some(best) and not win.is_better_than(best) { return }
   @bests[index] = win
@@ -34,8 +48,18 @@ pub fn Progress.keep_if_best(edit self, take win: Win) {
 // Takes the other's last yard, its games in the `played` yards, and whichever of its wins are
 // better.
 pub fn Progress.merge(edit self, other: Progress, played: Set<LevelIndex>) {
+  claim every index in 0..levels.size {
+    @games[index] == if played.has(index) { other.games[index] } else { (old @games)[index] }
+  }
+
+  claim every index, win in other.bests { @bests.get(index) is some(kept) and not beats(win, kept) }
+
   @last = other.last
   for index in 0..levels.size {
+    invariant every earlier, win in other.bests {
+      if earlier < index { @bests.get(earlier) is some(kept) and not beats(win, kept) }
+    }
+
     if played.has(index) { @games[index] = other.games[index] }
     if other.best(index) is some(win) { @keep_if_best(win) }
   }
