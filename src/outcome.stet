@@ -34,8 +34,5 @@ proof fn restart_forgets(level_index: LevelIndex, steps: [Step], first: Int) {
 
   claim outcome(level_index, steps[first..]) == outcome(level_index, steps)
 
-  if first < steps.size {
-    restart_forgets(level_index, steps[..steps.size - 1], first)
-    prove steps[first..][..steps.size - first - 1] == steps[..steps.size - 1][first..]
-  }
+  if first < steps.size { restart_forgets(level_index, steps[..steps.size - 1], first) }
 }
