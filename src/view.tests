@@ -3,6 +3,7 @@ import ./animal { Kind }
 import ./art
 import ./helpers { after, menu_record, solutions, typed }
 import ./levels { levels }
+import ./save_format
 import ./yard { Yard }
 
 type Player { state: Screen, session: ui.Session }
@@ -84,6 +85,26 @@ test "keys do what they would to a plain stack of yards" (level: LevelIndex, cho
     var settled = copy player.state.app.game().yard()
     settled.settle()
     expect settled == stack[stack.size - 1]
+  }
+}
+
+test "a yard that's left and come back to plays and undoes like one that never was" (
+  level: LevelIndex,
+  turns: List<(u8, Bool)>,
+) {
+  var stayer = Player(level), wanderer = Player(level)
+  keys = "UDLRgwpfsuur".char_list()
+  for (choice, is_new_run) in turns.first_items(15) {
+    if stayer.state.game().is_won() { return }
+    wanderer.state.enter((level + 1) % levels.size)
+    _ = wanderer.press("g\x1b")
+    if is_new_run {
+      wanderer.state = Screen(save_format.parse(save_format.format(wanderer.state.app.progress)))
+    }
+
+    wanderer.state.enter(level)
+    key = "{keys[choice % keys.size]}"
+    expect wanderer.press(key) == stayer.press(key)
   }
 }
 
