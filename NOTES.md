@@ -1,9 +1,7 @@
 # Notes
 
 ## Open questions about the spec
-- **Should a restart that changes nothing still begin a best win afresh?** After `RL` the yard is as it started, so `r` does nothing, and the file has no way to hold it. A win that follows therefore counts the `RL` among its moves.
-- **Is a file bad if it has no `last` line, or no newline at its end?** The game never writes one, but the ticket doesn't list either as bad, so both are read. With no `last`, the menu opens on yard 1.
-- **When two games share a file, whose yard is `last`?** Each save writes the yard that its own game last entered, even if the other game has entered one since.
+- **How should the file hold a stride?** The ticket doesn't say, but by rules 12 and 17 one `u` has to take a stride back in the next run too. So a `play` line has `^`, `V`, `<` or `>` for each, under the same header. Older files still open, but an older game finds a line with a stride bad, and leaves the file alone.
 
 ## Rules that must always hold
 1. An animal learns only from a sound that it was close enough to hear, and food that it actually got. A sound that brings it nothing fades.
@@ -21,10 +19,13 @@
 13. A best win really wins its yard by the rules, and only a better one replaces it.
 14. A bad file is never overwritten, and a crash never leaves half a save.
 15. A replay changes nothing that's kept.
+16. A stride leaves the yard just as the same steps would, pressed one by one.
+17. One `u` takes back exactly one stride, move or restart.
 
 ## Other rules
 - The cook can share a spot with an animal, so a herd never traps her.
 - Walking into a shut gate opens it, and takes the move. A gate can't be shut on an animal.
+- A stride stops short of every spot in the bull's lane, even one where a herd would shield the cook. If its first step sets him off, it ends there, even if a herd stops him. One whose first step leaves the lane goes on.
 - An animal follows any noise that ties for its highest trust, if that's above 0.
 - A noise fades before the next one is answered. The ledger's brackets allow for that: they show what each animal will follow next, counting a trust with a `?` as 1 less.
 - Food counts only on the very next move after a noise. A refused move, such as walking into a fence, isn't a move, so feed still counts after it.
@@ -41,14 +42,17 @@
 - In a terminal smaller than 80 by 24, only the trust ledger is shown, and the keys still work. The ledger's numbers need 28 columns, and a row for the heading and for each animal, which is 7 at most. The bull's row needs one more, and gives way before any animal's.
 - The bull's row goes by where he is now, as an animal's does, so it changes as he charges. A noise that's made during a charge skips to the end of it, so it's heard from where he stops.
 - A restart can be undone, even one that follows a win, so a `play` line may pass through a win.
+- A restart that changes nothing doesn't begin a best win afresh, so a win after `RLr` counts the `RL` among its moves.
 - A win counts as soon as its last move is pressed, and still counts if that move is undone.
 - "In play" goes by how the yard stands. One that was restarted, or walked back to its start, isn't in play, but its moves are kept and can be undone.
 - A lost yard that I come back to still says how it was lost.
 - In a replay, → and ← skip a rush as a move and undo do, and ← leaves no news. Keys that do nothing there let it run on. The menu comes back with the replayed yard selected.
 - Entering a yard is a change to save, unless it's already the one last entered. A refused move isn't, and nor is an undo or a restart that does nothing.
+- When two games share a file, each save writes as `last` the yard that its own game last entered.
 - If two games' wins tie, the one that's already in the file stays.
 - If the file is removed during play, the next save has every best win that the game knows, but only the `play` lines that it has changed since it last saved.
-- A line of the file has single spaces and a plain number. A blank line, a carriage return or a yard such as "01" is malformed.
+- A line of the file has single spaces and a plain number. A blank line, a carriage return or a yard such as "01" is malformed, and so is a `best` line with a stride.
+- A file needn't have a `last` line, or a newline at its end. With no `last`, the menu opens on yard 1.
 - An empty XDG_STATE_HOME or HOME counts as unset. With neither, and no `--save`, a save has nowhere to go.
 - A save fails if another game holds the file for over half a second, or for over 3 seconds when this one is ending.
 - If Ctrl-C or a signal leaves progress unsaved, the game says why, as after `q`, but ends as that key or signal always does.
