@@ -1,4 +1,5 @@
 // Short ways to write moves, keys and files in tests.
+import ./grid { Direction }
 import ./levels { LevelIndex, levels }
 import ./yard { Move, Yard }
 
@@ -37,6 +38,23 @@ pub fn after(take yard: Yard, letters: Str) -> Yard {
   }
 
   yard
+}
+
+// A plain model of a stride, which tries each step to see what comes of it. Returns the yard at
+// rest and the number of steps, or fails if the first is refused.
+pub fn stride_by_steps(take yard: Yard, direction: Direction) -> (Yard, Int) {
+  start = yard.cook
+  yard.play(:walk(direction))
+  var steps = 1
+  while steps < 3 and yard.cook != start and not yard.is_in_motion() {
+    var next = copy yard
+    next.play(:walk(direction)) catch _ { break }
+    if next.cook == yard.cook or next.is_in_motion() { break }
+    (yard, steps) = (next, steps + 1)
+  }
+
+  yard.settle()
+  (yard, steps)
 }
 
 // Returns the text of a file whose lines are parted by " / ".

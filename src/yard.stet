@@ -115,6 +115,10 @@ pub fn Yard.can_reach_feed(self, animal: Animal) -> Bool {
   })
 }
 
+pub fn Yard.can_walk_onto(self, spot: Spot) -> Bool {
+  @ground.at(spot).lets_cook_in() and @bull?.at != spot
+}
+
 fn Yard.is_taken(self, spot: Spot) -> Bool {
   @bull?.at == spot or @animals.any(animal => animal.at == spot)
 }
@@ -313,7 +317,7 @@ fn Yard.walk(edit self, direction: Direction) {
   ahead = @cook.step(direction) else fail Refusal.in_the_way
   if @ground.at(ahead) is :shut_gate {
     @ground.put(ahead, :open_gate)
-  } else if @ground.at(ahead).lets_cook_in() and @bull?.at != ahead {
+  } else if @can_walk_onto(ahead) {
     @cook = ahead
   } else {
     fail Refusal.in_the_way
