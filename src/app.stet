@@ -1,6 +1,7 @@
 // The game around the yards: choosing one, and keeping what's done there. It knows nothing about
 // the screen.
 import ./game { Game }
+import ./grid { Direction }
 import ./levels { LevelIndex }
 import ./progress { Progress }
 import ./yard { Move }
@@ -38,6 +39,7 @@ pub fn App.enter(edit self, index: LevelIndex) {
 }
 
 pub fn App.play(edit self, move: Move) { @change_game((edit game) => game.play(move)) }
+pub fn App.stride(edit self, way: Direction) { @change_game((edit game) => game.stride(way)) }
 pub fn App.undo(edit self) { @change_game((edit game) => game.undo()) }
 pub fn App.restart(edit self) { @change_game((edit game) => game.restart()) }
 pub fn App.beat(edit self) { @change_game((edit game) => game.beat()) }

@@ -1,5 +1,5 @@
 import ./game { Step }
-import ./helpers { move_for, solutions }
+import ./helpers { after, move_for, solutions }
 import ./levels { levels }
 import ./yard { Phase, Yard }
 
@@ -141,4 +141,28 @@ test "a won yard starts afresh, with nothing to undo" {
   app.enter(0)
   app.undo()
   expect app.game() == Game(0)
+}
+
+test "a stride is undone as a whole, and a refused one isn't a move" {
+  var app = App(Progress())
+  app.play_all("R")
+  for _ in 0..5 { app.stride(:right) }
+  expect app.game().latest == :refused(:in_the_way)
+  for steps in [12, 10, 7, 4, 1, 0] {
+    expect app.game().yard() == after(levels[0].start(), "R".repeat(steps))
+    app.undo()
+  }
+}
+
+test "a win has its strides as single steps, so they make it no better" {
+  (walked, strode, kept) = each(("UD", "RL", "UD"), ("p", "RL", "RL"), ("UD", "", ""))
+  var app = App(Progress())
+  app.play_all(walked + solutions[0])
+  app.enter(0)
+  app.stride(:down)
+  app.restart()
+  app.play_all("{strode}RRgfRRg")
+  for _ in 0..3 { app.stride(:right) }
+  app.play_all("g")
+  expect app.game().is_won() and app.progress.best(0)?.steps == steps_for(kept + solutions[0])
 }

@@ -1,11 +1,13 @@
 // One yard's game: the steps taken in it, and taking them back. It knows nothing about the screen.
 part outcome
 
+import ./grid { Direction }
 import ./levels { Level, LevelIndex, levels }
+import ./stride
 import ./yard { Move, Refusal, Yard }
 
 // Something that can be undone.
-pub type Step = move(Move) | restart
+pub type Step = move(Move) | stride(Direction) | restart
 
 // What came of the player's latest move.
 pub type Attempt = made(move: Move, before: Frozen<Yard>) | refused(Refusal)
@@ -71,17 +73,38 @@ pub fn Game.play(edit self, move: Move) {
     none => false
   }
 
+  if @attempt(move) is some(yard) { @record(:move(move), yard) }
+}
+
+// This is undone as a whole, and its news is that of its first step.
+pub fn Game.stride(edit self, direction: Direction) {
+  claim match @latest {
+    some(:made(_, before)) => @past == old @past + [before] and before == old @at_rest
+    some(:refused(_)) => @past == old @past and @at_rest == old @at_rest
+    none => false
+  }
+
+  var yard = @attempt(:walk(direction)) else return
+  for _ in 1..stride.length(@at_rest.value, direction) {
+    yard.play(:walk(direction)) catch _ { panic("a stride stops short of what's in the way") }
+  }
+
+  @record(:stride(direction), yard)
+}
+
+// Sets up a move's news and motion. Returns the yard at rest after it, or none if it's refused.
+fn Game.attempt(edit self, move: Move) -> Yard? {
   @finish_motion()
   var yard = copy @at_rest.value
   yard.play(move) catch refusal {
     @latest = :refused(refusal)
-    return
+    return none
   }
 
   @latest = :made(move, @at_rest)
   if yard.is_in_motion() { @in_motion = yard }
   yard.settle()
-  @record(:move(move), yard)
+  yard
 }
 
 pub fn Game.undo(edit self) {
@@ -117,6 +140,7 @@ pub fn Game.take_step(edit self, step: Step) {
 
   match step {
     :move(move) => @play(move)
+    :stride(direction) => @stride(direction)
     :restart => @restart()
   }
 }
@@ -167,16 +191,30 @@ pub type Win {
   claim outcome(@level_index, @steps) is some(yard)
     and yard.phase is :won
     and yard.noises == @noises
-  claim not @steps.has(:restart)
+  claim every step in @steps { step is :move(_) }
 
 // Returns the moves since the last restart, if they've won the yard.
 pub fn Game.win(self) -> Win? {
   claim (result is not none) == (@at_rest.phase is :won)
 
   if not @is_won() { return none }
-  first = if @steps.find_last_where(step => step is :restart) is some(at) { at + 1 } else { 0 }
-  proof restart_forgets(@level_index, @steps, first)
-  Win { level_index: @level_index, steps: copy @steps[first..], noises: @at_rest.noises }
+  Win { level_index: @level_index, steps: @single_moves(), noises: @at_rest.noises }
+}
+
+// Returns the moves since the last restart, with each stride as the walks that it took.
+fn Game.single_moves(self) -> List<Step> {
+  var moves = List<Step>()
+  for done, step in @steps {
+    match step {
+      :move(_) => moves.push(step)
+      :stride(direction) => for _ in 0..stride.length(@past[done].value, direction) {
+        moves.push(:move(:walk(direction)))
+      }
+      :restart => moves.clear()
+    }
+  }
+
+  moves
 }
 
 pub fn Win.is_better_than(self, other: Win) -> Bool {

@@ -8,8 +8,15 @@ spec fn outcome(level_index: LevelIndex, steps: [Step]) -> Yard? {
   before = try outcome(level_index, steps[..steps.size - 1])
   match step {
     :move(move) => after_move(before, move)
+    :stride(direction) => after_walks(before, direction, stride.length(before, direction))
     :restart => if start_of(level_index) == before { none } else { start_of(level_index) }
   }
+}
+
+// Where a plain arrow leads, if it's pressed this many times and each is played out.
+spec fn after_walks(yard: Yard, direction: Direction, count: Int) -> Yard? {
+  if count <= 0 { return yard }
+  after_move(try after_walks(yard, direction, count - 1), :walk(direction))
 }
 
 // These two are only for the claims, but a spec function can't assume that their calls return.
@@ -26,13 +33,4 @@ pub proof fn steps_decide_the_game(one: Game, other: Game) {
   require one.level_index == other.level_index and one.steps == other.steps
 
   claim one.at_rest == other.at_rest and one.past == other.past
-}
-
-proof fn restart_forgets(level_index: LevelIndex, steps: [Step], first: Int) {
-  require 0 <= first <= steps.size and (first == 0 or steps[first - 1] is :restart)
-  require outcome(level_index, steps) is not none
-
-  claim outcome(level_index, steps[first..]) == outcome(level_index, steps)
-
-  if first < steps.size { restart_forgets(level_index, steps[..steps.size - 1], first) }
 }

@@ -20,6 +20,10 @@ table letter_for(step: Step) -> Char {
   :move(:call(:whistle)) => 'w'
   :move(:call(:pail))    => 'p'
   :move(:feed)           => 'f'
+  :stride(:up)           => '^'
+  :stride(:down)         => 'V'
+  :stride(:left)         => '<'
+  :stride(:right)        => '>'
   :restart               => 'r'
 }
 
@@ -33,6 +37,10 @@ table step_for(letter: Char) -> Step? {
   'w'  => :move(:call(:whistle))
   'p'  => :move(:call(:pail))
   'f'  => :move(:feed)
+  '^'  => :stride(:up)
+  'V'  => :stride(:down)
+  '<'  => :stride(:left)
+  '>'  => :stride(:right)
   'r'  => :restart
   else => none
 }
@@ -99,8 +107,10 @@ fn Entry.place(self) -> (Int, Int) {
 fn parse_entry(line: Str, known: Progress) -> Entry? {
   match line.split(' ').list() {
     ["last", number] => :last(try parse_yard(number))
-    ["best", number, letters] if not letters.has('r') =>
-      :best(try (try parse_game(number, letters, known)).win())
+    ["best", number, letters] => {
+      game = try parse_game(number, letters, known)
+      if game.steps.all(step => step is :move(_)) { :best(try game.win()) } else { none }
+    }
     ["play", number, letters] if not letters.is_empty() => {
       game = try parse_game(number, letters, known)
       if game.is_won() { none } else { :play(game) }

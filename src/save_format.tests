@@ -15,6 +15,7 @@ test "a good file is written back as it was read" {
       "dinner-gong 1 / last 9 / play 1 Rr / play 9 Lg / play 10 L",
       "dinner-gong 1 / last 1 / best 1 RRgfRRgRRRRRRRRg / play 1 RRgfRRgRRRRRRRRgr",
       "dinner-gong 1 / last 2 / play 2 pUURRRRRRDDRs",
+      "dinner-gong 1 / play 1 >>^V<r> / play 8 >>",
     )
   )
   expect format(parse(text)) == text
@@ -26,12 +27,16 @@ test "a line that's bad in itself is named" {
     "best 2 RRgfRRgRRRRRRRRg",    // another yard's win
     "best 1 RRgfRRgRRRRRRRRgL",   // a move after the win
     "best 1 grRRgfRRgRRRRRRRRg",  // moves before a restart
+    "best 1 RRgfRRg>>>g",         // strides
+    "play 1 <",                   // a refused stride
+    "play 8 >><",                 // a stride after the loss
     "best 9 Lg",                  // lost
     "play 1 L",                   // refused
     "play 9 LgL",                 // a move after the loss
     "play 1 RRgfRRgRRRRRRRRg",    // won
     "play 1 r",                   // a restart that changed nothing
     "play 1 RLr",
+    "play 1 >^V<r",
     "play 1 Ru",
     "play 1 ",
     "play 1",
@@ -80,6 +85,7 @@ type Action = step(Step) | undo | enter(LevelIndex) | win
 fn App.act(edit self, action: Action) {
   match action {
     :step(:move(move)) => @play(move)
+    :step(:stride(direction)) => @stride(direction)
     :step(:restart) => @restart()
     :undo => @undo()
     :enter(index) => @enter(index)
