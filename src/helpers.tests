@@ -60,9 +60,20 @@ pub fn stride_by_steps(take yard: Yard, direction: Direction) -> (Yard, Int) {
 // Returns the text of a file whose lines are parted by " / ".
 pub fn file_of(lines: Str) -> Text { lines.replace(" / ", "\n") + "\n" }
 
-// Returns what a terminal sends for these keys, where U, D, L and R are the arrows.
-pub fn typed(keys: Str) -> Text {
-  keys.replace("D", "\x1b[B").replace("U", "\x1b[A").replace("R", "\x1b[C").replace("L", "\x1b[D")
+// Returns what a terminal sends for these keys. U, D, L and R are the arrows, and ^, V, < and > are
+// the arrows with Shift.
+pub fn typed(keys: Str) -> Text { keys.char_list().map(sent_for).join("") }
+
+table sent_for(key: Char) -> Text {
+  'U'  => "\x1b[A"
+  'D'  => "\x1b[B"
+  'R'  => "\x1b[C"
+  'L'  => "\x1b[D"
+  '^'  => "\x1b[1;2A"
+  'V'  => "\x1b[1;2B"
+  '>'  => "\x1b[1;2C"
+  '<'  => "\x1b[1;2D"
+  else => "{key}"
 }
 
 // Returns what follows the title in a yard's row of the menu.

@@ -68,6 +68,9 @@ fn yard_page(edit screen: Screen) {
   show_what_fits(screen)
   for (key, move) in move_keys {
     if ui.is_pressed(key) { screen.app.play(move) }
+    if move is :walk(direction) and ui.is_pressed(key, mods: :shift) {
+      screen.app.stride(direction)
+    }
   }
 
   if ui.is_pressed(:char('u')) { screen.app.undo() }

@@ -1,7 +1,8 @@
 // A Session runs the view with no terminal.
 import ./animal { Kind }
 import ./art
-import ./helpers { after, menu_record, solutions, typed }
+import ./grid { Direction }
+import ./helpers { after, menu_record, solutions, stride_by_steps, typed }
 import ./levels { levels }
 import ./save_format
 import ./yard { Yard }
@@ -18,7 +19,7 @@ fn Player.screen(edit self) -> Text {
   @session.render((edit provider) => with ui.View = edit provider { show(edit @state) }).text()
 }
 
-// Types these keys, where U, D, L and R are the arrows, and returns the screen.
+// Types these keys, as `typed` spells them, and returns the screen.
 fn Player.press(edit self, keys: Str) -> Text {
   @session.send_keys(typed(keys))
   @screen()
@@ -67,15 +68,25 @@ test "u takes back a move, and r starts the yard again" {
   expect screen_after("gfRru") == screen_after("gfRLu")
 }
 
+table way_of(stride: Char) -> Direction {
+  '^'  => :up
+  'V'  => :down
+  '<'  => :left
+  else => :right
+}
+
 test "keys do what they would to a plain stack of yards" (level: LevelIndex, choices: List<u8>) {
   var player = Player(level), stack: List<Yard> = [levels[level].start()]
-  keys = "UDLRgwpfsureh?x".char_list()
+  keys = "UDLR^V<>gwpfsureh?x".char_list()
   for choice in choices.first_items(25) {
     (key, top) = (keys[choice % keys.size], copy stack[stack.size - 1])
     match key {
       'u' => if stack.size > 1 { _ = stack.pop() }
       'r' => if top != stack[0] { stack.push(copy stack[0]) }
       'e' | 'h' | '?' | 'x' => {}
+      '^' | 'V' | '<' | '>' => {
+        stack.push(stride_by_steps(top, way_of(key)).0) catch _ {}
+      }
       else => {
         stack.push(after(top, "{key}")) catch _ {}  // A refused move isn't a move.
       }
@@ -93,7 +104,7 @@ test "a yard that's left and come back to plays and undoes like one that never w
   turns: List<(u8, Bool)>,
 ) {
   var stayer = Player(level), wanderer = Player(level)
-  keys = "UDLRgwpfsuur".char_list()
+  keys = "UDLR^V<>gwpfsuuur".char_list()
   for (choice, is_new_run) in turns.first_items(15) {
     if stayer.state.game().is_won() { return }
     wanderer.state.enter((level + 1) % levels.size)
@@ -260,7 +271,7 @@ test "every trust is on the screen, whatever is pressed" (
   }
 
   var player = Player(level, size)
-  keys = "UDLRgwpfsureh?".char_list()
+  keys = "UDLR^V<>gwpfsureh?".char_list()
   for choice in choices.first_items(25) {
     screen = player.press("{keys[choice % keys.size]}")
     for index, animal in player.state.app.game().yard().animals {
@@ -545,4 +556,99 @@ test "every screen shows that a save has failed, and hides nothing for it" {
   player.state.app.note_failed_save()
   expect player.screen().contains("Not saved") and not before.contains("…")
   expect unwrapped(player.screen().replace("Not saved", "")) == unwrapped(before)
+}
+
+// Returns how far the cook is to the right of her start, and below it.
+fn Player.walked(self) -> (Int, Int) {
+  (now, start) = (@state.game().yard().cook, @state.game().level().start().cook)
+  (now.x - start.x, now.y - start.y)
+}
+
+fn Player.news(self) -> Text { latest_news(@state.game()) }
+
+test "strides cross the first yard, and u takes back the last one that wasn't refused" {
+  var player = Player(0)
+  _ = player.press(">")
+  expect player.walked() == (3, 0)
+  expect player.state.game().yard().cook == player.state.game().yard().animals[1].at
+  _ = player.press(">>>")
+  expect player.walked() == (12, 0) and player.news() == ""
+  expect player.press(">").contains("You can't walk there.") and player.walked() == (12, 0)
+  _ = player.press("u")
+  expect player.walked() == (9, 0)
+}
+
+test "a stride stops at a fence with no complaint, and is undone apart from the step before it" {
+  var player = Player(0)
+  _ = player.press("DV")
+  expect player.walked() == (0, 3) and player.news() == ""
+  _ = player.press("u")
+  expect player.walked() == (0, 1)
+  _ = player.press("u")
+  expect player.walked() == (0, 0)
+}
+
+test "a stride skips a rush, and its news is that of its first step" {
+  var player = Player(0)
+  _ = player.press("RRgfRRg")
+  expect player.state.game().yard().is_in_motion()
+  screen = player.press(">")
+  expect player.walked() == (7, 0) and not player.state.game().yard().is_in_motion()
+  expect screen.contains("Gt1 goat  ♪[2]  ") and screen.contains("Gt2 goat  ♪[2]  ")
+  expect player.news() == "No food: less trust in the gong from Gt1 and Gt2."
+  expect screen.contains(player.news())
+
+  undone = player.press("u")
+  expect undone.contains("Gt1 goat  ♪[3]? ") and undone.contains("Gt2 goat  ♪[3]? ")
+  expect player.walked() == (4, 0)
+}
+
+test "one stride stops short of a gate, the next opens it, and the next goes through" {
+  var player = Player(1)
+  expect player.press("UURRRRDD>").contains(" @ [+]") and player.walked() == (6, 0)
+  expect player.press(">").contains(" @ [ ]") and player.walked() == (6, 0)
+  expect player.press(">").contains("[ ] pg @  pg###") and player.walked() == (9, 0)
+}
+
+test "one stride stops short of the bull's lane, and the next ends in it" {
+  var player = Player(7)
+  _ = player.press(">")
+  at_edge = player.wait(10)
+  expect player.walked() == (2, 0) and player.state.game().yard().bull == levels[7].start().bull
+  _ = player.press(">")
+  expect player.walked() == (3, 0) and player.state.game().yard().phase == :charging
+  expect player.wait(10).contains("The bull tosses you") and player.walked() == (3, 0)
+  expect player.press("u") == at_edge and player.walked() == (2, 0)
+}
+
+test "a stride skips a charge, and then counts as any move does" {
+  (level, keys, expected): (LevelIndex, Str, Str) = each((7, "UUUUp", "DDD"), (7, "RRR", "D"))
+  var strider = Player(level), walker = Player(level)
+  _ = (strider.press(keys), walker.press(keys))
+  expect strider.state.game().yard().is_in_motion()
+  expect strider.press("V") == walker.press(expected)
+}
+
+test "a win with strides is kept and replayed as single steps" {
+  var player = Player(0)
+  _ = player.press("RRgfRRg>>>g")
+  expect player.wait(30).contains("Everybody's home")
+  expect save_format.format(player.state.app.progress).ends_with("best 1 RRgfRRgRRRRRRRRg\n")
+  _ = player.press("\x1b")
+  _ = player.press("v")
+  for _ in 0..16 {
+    expect not player.state.game().is_won()
+    before = player.screen()
+    expect player.press("^V<>>") == before
+    _ = player.press("R")
+  }
+
+  expect player.state.game().is_won()
+}
+
+test "Shift with an arrow does nothing on the menu" {
+  var player = Player(each(0, 4))
+  listed = player.press("\x1b")
+  before = copy player.state
+  expect player.press(each("^", "V", "<", ">")) == listed and player.state == before
 }
