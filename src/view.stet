@@ -183,22 +183,25 @@ fn show_footer(screen: Screen) {
   earshot = if screen.previewed is some(sound) { "earshot: {sound.name}" } else { "earshot" }
   shared =
     key_runs([("e", earshot), ("h", "hint"), ("?", "rules"), ("Esc", "yards"), ("q", "quit")])
+  notice = guide.save_notice(screen.app.has_save_failed)
   (upper, lower) = if screen.page is :replay(replay) {
     at_win: List<Run> = if replay.game.is_won() { key_runs([("Enter", "yards")]) } else { [] }
-    (key_runs([("→", "next move"), ("←", "move back")]) + at_win, shared)
+    (key_runs([("→", "next move"), ("←", "move back")]) + at_win + notice, shared)
   } else {
     moves = key_runs([
       ("←↑↓→", "walk"),
+      ("+Shift", "stride"),
       ("g", "gong"),
       ("w", "whistle"),
       ("p", "pail"),
       ("f", "feed"),
       ("s", "shut gate"),
+      ("u", "undo"),
     ])
-    (moves, key_runs([("u", "undo"), ("r", "restart")]) + shared)
+    (moves, key_runs([("r", "restart")]) + shared + notice)
   }
 
-  ui.styled_text(upper + guide.save_notice(screen.app.has_save_failed), wraps: false)
+  ui.styled_text(upper, wraps: false)
   ui.styled_text(lower, wraps: false)
 }
 

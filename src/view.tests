@@ -652,3 +652,12 @@ test "Shift with an arrow does nothing on the menu" {
   before = copy player.state
   expect player.press(each("^", "V", "<", ">")) == listed and player.state == before
 }
+
+test "a yard lists every key, with room for the longest earshot and a failed save" {
+  var player = Player(9, each((80, 24), (110, 33)))
+  player.state.app.note_failed_save()
+  expect unwrapped(player.press("ee")).ends_with(
+    "←↑↓→ walk +Shift stride g gong w whistle p pail f feed s shut gate u undo "
+      + "r restart e earshot: whistle h hint ? rules Esc yards q quit Not saved"
+  )
+}
