@@ -84,9 +84,19 @@ pub fn Game.stride(edit self, direction: Direction) {
     none => false
   }
 
+  claim @steps
+    == if outcome(@level_index, old @steps + [:stride(direction)]) is none {
+      old @steps
+    } else {
+      old @steps + [:stride(direction)]
+    }
+
   var yard = @attempt(:walk(direction)) else return
-  for _ in 1..stride.length(@at_rest.value, direction) {
+  for taken in 1..stride.length(@at_rest.value, direction) {
+    invariant after_walks(@at_rest.value, direction, taken) == yard and not yard.is_in_motion()
+
     yard.play(:walk(direction)) catch _ { panic("a stride stops short of what's in the way") }
+    yard.settle()
   }
 
   @record(:stride(direction), yard)
@@ -203,11 +213,19 @@ pub fn Game.win(self) -> Win? {
 
 // Returns the moves since the last restart, with each stride as the walks that it took.
 fn Game.single_moves(self) -> List<Step> {
+  claim outcome(@level_index, result) == @at_rest.value
+  claim every step in result { step is :move(_) }
+
   var moves = List<Step>()
   for done, step in @steps {
+    invariant outcome(@level_index, moves) == outcome(@level_index, @steps[..done])
+
+    prove outcome(@level_index, @steps[..done + 1]) is not none
     match step {
       :move(_) => moves.push(step)
-      :stride(direction) => for _ in 0..stride.length(@past[done].value, direction) {
+      :stride(direction) => for taken in 0..stride.length(@past[done].value, direction) {
+        invariant outcome(@level_index, moves) == after_walks(@past[done].value, direction, taken)
+
         moves.push(:move(:walk(direction)))
       }
       :restart => moves.clear()

@@ -15,6 +15,8 @@ spec fn outcome(level_index: LevelIndex, steps: [Step]) -> Yard? {
 
 // Where a plain arrow leads, if it's pressed this many times and each is played out.
 spec fn after_walks(yard: Yard, direction: Direction, count: Int) -> Yard? {
+  claim if count > 0 and after_move(yard, :walk(direction)) is none { result is none }
+
   if count <= 0 { return yard }
   after_move(try after_walks(yard, direction, count - 1), :walk(direction))
 }
