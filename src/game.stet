@@ -175,6 +175,7 @@ pub fn Game.with_steps(self, steps: [Step]) -> Game? {
   }
 
   for done in same..steps.size {
+    // So the size alone shows whether a step counted.
     invariant game.steps == steps[..done]
 
     game.take_step(steps[done])

@@ -31,9 +31,6 @@ pub proof fn stops_where_arrows_would(yard: Yard, direction: Direction) {
     if after_quiet_walk(first, direction) is some(second) {
       foresees_a_walk(yard, second, direction)
       spec third = Int(after_quiet_walk(second, direction) is not none)
-      prove quiet_walks(second, direction, 1) == third
-      prove quiet_walks(first, direction, 2) == 1 + third
-      prove quiet_walks(yard, direction, 3) == 2 + third
       prove length(yard, direction) == 2 + third
     }
   }
