@@ -56,6 +56,17 @@ test "a game carries on in the next run, and can be undone to its start" with sc
   })
 }
 
+test "one u takes back a stride in the next run too" with scenarios {
+  on_machine(() => {
+    expect quit_after(launch(), "\rRRR>V") == 0
+    expect_file("dinner-gong 1 / last 1 / play 1 RRR>V")
+    for left in ["RRR>", "RRR", "RR"] {
+      expect quit_after(launch(), "\ru") == 0
+      expect_file("dinner-gong 1 / last 1 / play 1 {left}")
+    }
+  })
+}
+
 test "a win, a restart and the last yard are kept for the next run" with scenarios {
   on_machine(() => {
     expect quit_after(launch(), "\rRRgfRRgRRRRRRRRg\rrDrUUUwgff") == 0

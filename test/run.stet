@@ -40,7 +40,7 @@ fn Run.wait_for(edit self, text: Str) {
 
 fn Run.press(edit self, keys: Str, expected: Str) {
   terminal = Exec.stream(@child, :input) else panic("it has no terminal")
-  terminal.add(keys.replace("R", "\x1b[C").bytes)
+  terminal.add(keys.replace("R", "\x1b[C").replace(">", "\x1b[1;2C").bytes)
   @wait_for(expected)
 }
 
@@ -80,7 +80,17 @@ fn carry_on_a_long_game() {
   expect_file("{saved.trim_suffix("r")}w\n")
 }
 
+// The first yard has 10,000 strides of three steps each, and is then won.
+fn win_after_many_strides() {
+  io.save(save_path(), "dinner-gong 1\nlast 1\nplay 1 {"^V".repeat(5000)}\n")
+  var run = Run()
+  run.press("\rRRgfRRg>>>g", "Everybody's home")
+  run.quit()
+  expect_file("dinner-gong 1\nlast 1\nbest 1 {"UUUDDD".repeat(5000)}RRgfRRgRRRRRRRRg\n")
+}
+
 fn main() {
   win_the_first_yard()
   carry_on_a_long_game()
+  win_after_many_strides()
 }
