@@ -32,9 +32,9 @@ fn press(game: HostProcess, keys: Str) {
 }
 
 // Types the keys with q straight after them, and returns the exit code.
-fn quit_after(game: HostProcess, keys: Str) -> Int? {
+fn quit_after(game: HostProcess, keys: Str, patience: Duration = 5s) -> Int? {
   game.type_text(typed("{keys}q"))
-  game.wait_for_exit(5s)
+  game.wait_for_exit(patience)
 }
 
 fn expect_file(lines: Str) { expect read_file("progress") == file_of(lines) }
@@ -318,7 +318,9 @@ test "when two games save at once, each is saved or says that it had to give way
   on_machine(() => {
     games = [launch(), launch()]
     (keys, lines) = (["\rR", "D\rD"], ["play 1 R\n", "play 2 D\n"])
-    codes = simulate(only: [], () => tasks.map_index(2, i => quit_after(games[i], keys[i])))
+
+    // A simulation may pause a game for seconds at each file operation.
+    codes = simulate(only: [], () => tasks.map_index(2, i => quit_after(games[i], keys[i], 1m)))
     expect codes.has(0)
     for i in 0..2 {
       expect read_file("progress")?.contains(lines[i]) == (codes[i] == 0)
