@@ -59,23 +59,26 @@ It's all saved within a second of each change, and as the game ends. The file is
 
 ## What's proved
 
-These hold for any yard and any moves:
-- **Learning.** An animal hears just the noises that carry to it. Its trust changes only at the cook's move, and only in the noise that it has just heard: up if it gets feed, and down if it doesn't. It gets feed just when it's beside the cook, or 2 steps away with ground between that its kind can cross. So never through a fence, a hedge or a shut gate.
-- **Running.** An animal moves only when it has just heard a noise that it trusts most, and only toward the cook. A rush goes on until no called animal has a step left to take, or the supper is ruined. Animals keep apart, only geese swim, only goats climb rocks, and none climbs a stile.
-- **Gates.** Animals and the bull move one step at a time, never into a shut gate, and no gate shuts on them. Only the cook opens or shuts an ordinary gate. Mill gates rise just when a herd of called animals has one of its own on a treadmill, and then stay up. So nobody passes through a shut gate.
-- **The ground.** Nothing else changes, except that a hedge falls under a called animal that runs into it. The supper, the fences and the pens stay where they are.
-- **The cook** takes one step the way that she walks, if it's open ground or a stile and the bull isn't there. She opens just the gate that she walks into, and shuts just the empty, open gates beside her.
-- **The bull** charges just when he has heard her noise, or her move leaves her in his lane, and he waits for the rush to end. He runs straight, turns round at the end of his lane, and stops for a herd.
-- **Winning and losing.** Once everyone is still, a yard that isn't lost is won just when every animal is in its own kind's pen. It's lost just when someone runs into the supper, or the bull catches the cook or an animal outside a herd. No move changes a yard that's over.
-- Every rush and every charge ends.
-- A move is refused only if the way is blocked, there's no gate to shut, the feed is gone or it isn't her turn, and then it changes nothing. Only feeding uses feed, a scoop at a time, and only a call counts as a noise.
-- **A stride** leaves the yard just as its steps would, pressed one by one. It has as many as the plain arrow would take before one was refused, opened a gate or set off the bull, but at least one and at most three. If the first is refused, it changes nothing.
-- **Undo.** Each move, whole stride or restart remembers the yard that it was made in, and undo gives back the latest one. Only undo, and entering a yard that's won, drop any.
-- **Coming back.** A yard at rest, and each one that undo goes back to, is just what its moves, strides and restarts lead to by the rules. Entering a yard leaves every yard's moves alone, except its own if it's won. So the same moves always give the same game. That the file gives back the same moves is only tested.
-- **Best wins.** A best win's moves are single ones, never strides, and win its yard from the start, with the noises that it records. Once it's held, whether from play or from the file, it's never dropped, and is replaced just when it's compared with a win of fewer noises, or of as many and fewer moves. That each win of yours is compared with it, and that a save starts from what's in the file, are only tested.
-- **A scoop's news** picks one of its four sentences for each animal that was expecting food, and none for any other. The one that it picks is true of whether the animal ate, and of what became of its trust. Putting that into words and on the screen is only tested.
+These hold for any yard and any moves. An animal is *called* when it has just heard a noise that it trusts most, and that trust is above 0.
 
-The proofs stop at the rules of play, undo, the games and wins in memory, and that choice of sentence. They say nothing about the keys, the screen or the disk, and they don't rule out a panic. src/promises.stet and src/outcome.stet have most of the terms that they're stated in.
+- **Learning.** An animal hears just the noises that carry to it. Its trust changes only at your move, and only in the noise that it has just heard: up 3 if it gets feed, and down 1 if it doesn't, within 0 to 9.
+- **Feed** reaches an animal just when it's beside you, or 2 steps away with ground between that it can cross. So it never goes through a fence, a hedge or a shut gate.
+- **Running.** Only a called animal moves, and only toward you. A rush goes on until none has a step left to take, or the supper is ruined. No two animals share a spot, only geese swim, only goats climb rocks, and none climbs a stile.
+- **Gates.** Nobody passes through a shut gate, and no gate shuts on anyone. Only you open or shut an ordinary gate. Mill gates rise just when a herd of called animals has a member on a treadmill, and then stay up.
+- **The ground.** Apart from gates, only hedges change: one falls when a called animal runs into it. That it takes a herd is only partly proved (see "Who steps first" below).
+- **Your moves.** A walk takes you one step, onto open ground or a stile where the bull isn't, or else opens the gate in your way. Shutting gates shuts just the empty, open ones beside you. Only feeding uses feed, a scoop at a time, and only the gong, whistle and pail count as noises.
+- **Refusals.** A move is refused just when the way is blocked, there's no gate to shut, the feed is gone, or the yard is won or lost. It then changes nothing.
+- **The bull** charges just when he hears your noise, or your move leaves you in his lane. He waits for the rush to end, runs straight, turns round at the end of his lane, and stops for a herd. Every rush and every charge ends.
+- **Winning and losing.** You lose just when an animal or the bull runs into the supper, or the bull catches you or an animal outside a herd. Otherwise, once everyone is still, you win just when every animal is in its own kind's pen.
+- **A stride** leaves the yard just as its steps would, pressed one by one. It ends at its first step if that's refused, opens a gate or sets off the bull. Otherwise it takes three, or stops just short of a step that would do one of those.
+- **Undo** takes a yard back to just before its latest move, whole stride or restart. No move, stride or restart drops an earlier one.
+- **Coming back.** The same moves always give the same yard, with the same things to undo. Entering a yard keeps every yard's moves, except its own if it's won.
+- **Best wins.** A best win really wins its yard from the start, in single moves and with the noises that it records. When another win is compared with it, it's replaced just if that one has fewer noises, or as many and fewer moves.
+- **A scoop's news** has a verdict for each animal that was expecting food, and for no other: it gained trust, ate but was already at 9, lost trust, or got nothing and stayed at 0. That verdict is true.
+
+**Where the proofs stop.** They cover the rules, but not the keys, the screen and its words, or the file, and they don't rule out a crash. Nor do they cover all of the code between a key and these rules. So it's only tested that one `u` undoes once, that it leaves other yards alone, that each win of yours is compared with your best, and that nothing else wipes a best win.
+
+src/promises.stet and src/outcome.stet have most of the terms that the proofs are stated in.
 
 ## What's only tested
 
@@ -85,7 +88,7 @@ The proofs stop at the rules of play, undo, the games and wins in memory, and th
 - That a map becomes the yard that it shows.
 - That each key makes its own move, that a move made during a rush can be undone, that a restart goes back to the start, and the menu's scores and "in play". That a win counts if you leave during its last rush, and that the menu's ending waits for all ten yards.
 - That Shift with an arrow strides in a yard, and does nothing on the menu or in a replay. That a stride arrives at once with its first step's news, and that a best win counts every one of its steps.
-- The file: that it reads back as it was written, which lines are bad, and that a bad file is never overwritten. That a save comes in time, keeps another game's progress, and is whole after a simulated kill, power cut or disk fault.
+- The file: that it reads back as it was written, which lines are bad, and that a bad file is never overwritten. That a save comes in time, starts from what's in the file, keeps another game's progress, and is whole after a simulated kill, power cut or disk fault.
 - That a replay shows what play showed, and changes nothing that's kept. That "Not saved" hides nothing.
 - That the bull's row marks just the noises that he would hear, and gives way before any animal's in a short terminal.
 - That the rules under `?` give the numbers that the game plays by, and fit with everything else at 80 by 24 and 110 by 33.
