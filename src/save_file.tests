@@ -365,3 +365,51 @@ test "another game's slow save doesn't hold up play, but quitting waits for it" 
     expect_file("dinner-gong 1 / last 2 / play 1 R / play 2 D")
   })
 }
+
+fn wipe_file(how: Str) {
+  if how == "removed" { remove_file("progress") } else { write_file("progress", "") }
+}
+
+test "ending the game writes back a file that was removed or emptied" with scenarios {
+  (how, (key, code)) = (each("removed", "emptied"), each(("q", 0), ("\x03", 130)))
+  on_machine(() => {
+    write_file("progress", file_of("dinner-gong 1 / last 1 / play 2 UUU"))
+    game = launch()
+    press(game, "\rRRgfRRg>>>g")
+    wipe_file(how)
+    press(game, key)
+    expect game.exit_code() == code
+    expect_file("dinner-gong 1 / last 1 / best 1 RRgfRRgRRRRRRRRg / play 2 UUU")
+  })
+}
+
+test "a save writes back every yard's game, unless the file has something in it" with scenarios {
+  (found, expected) = each(("", "play 2 UUU"), ("dinner-gong 1 / last 3 / play 3 D", "play 3 D"))
+  on_machine(() => {
+    write_file("progress", file_of("dinner-gong 1 / last 1 / play 1 RRgf / play 2 UUU"))
+    game = launch()
+    press(game, "\r")
+    if found == "" { remove_file("progress") } else { write_file("progress", file_of(found)) }
+    press(game, "R")
+    expect_file("dinner-gong 1 / last 1 / play 1 RRgfR / {expected}")
+  })
+}
+
+test "the game says so if it can't write back a file that's gone" with scenarios {
+  how = each("removed", "emptied")
+  on_machine(() => {
+    game = launch()
+    press(game, "\rR")
+    wipe_file(how)
+    set_disk_fault(:full)
+    expect quit_after(game, "") == 1 and game.stderr().contains("progress isn't saved")
+  })
+}
+
+test "a game with no progress writes nothing" with scenarios {
+  found: Text? = each(none, some(""))
+  on_machine(() => {
+    if found is some(text) { write_file("progress", text) }
+    expect quit_after(launch(), "") == 0 and read_file("progress") == found
+  })
+}
