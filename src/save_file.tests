@@ -366,12 +366,14 @@ test "another game's slow save doesn't hold up play, but quitting waits for it" 
   })
 }
 
-fn wipe_file(how: Str) {
-  if how == "removed" { remove_file("progress") } else { write_file("progress", "") }
+type Wipe = removed | emptied
+
+fn wipe_file(how: Wipe, name: Str = "progress") {
+  if how is :removed { remove_file(name) } else { write_file(name, "") }
 }
 
 test "ending the game writes back a file that was removed or emptied" with scenarios {
-  (how, (key, code)) = (each("removed", "emptied"), each(("q", 0), ("\x03", 130)))
+  (how, (key, code)) = (each(Wipe.all), each(("q", 0), ("\x03", 130)))
   on_machine(() => {
     write_file("progress", file_of("dinner-gong 1 / last 1 / play 2 UUU"))
     game = launch()
@@ -396,7 +398,7 @@ test "a save writes back every yard's game, unless the file has something in it"
 }
 
 test "the game says so if it can't write back a file that's gone" with scenarios {
-  how = each("removed", "emptied")
+  how = each(Wipe.all)
   on_machine(() => {
     game = launch()
     press(game, "\rR")
@@ -411,5 +413,45 @@ test "a game with no progress writes nothing" with scenarios {
   on_machine(() => {
     if found is some(text) { write_file("progress", text) }
     expect quit_after(launch(), "") == 0 and read_file("progress") == found
+  })
+}
+
+// Keys to press, and then perhaps something to do to the file.
+type Turn { choice: u8, wipe: Wipe? }
+
+// Returns what's in the file after these turns, and the exit code.
+fn outcome_of(name: Str, start: Str, turns: [Turn], ending: Str) -> (Text?, Int?) {
+  keys = ["\r", "R", "Dg", "u", "r", "\x1b", "v", "\rRRgfRRg>>>g"]
+  write_file(name, file_of(start))
+  game = launch("--save {name}")
+  for turn in turns {
+    press(game, keys[turn.choice % keys.size])
+    if turn.wipe is some(how) { wipe_file(how, name) }
+  }
+
+  match ending {
+    "SIGTERM" => game.signal(:term)
+    "SIGHUP" => game.signal(:hup)
+    "end of input" => game.close_input()
+    else => game.type_text(ending)
+  }
+
+  code = game.wait_for_exit(5s)
+  (read_file(name), code)
+}
+
+test "a game whose file is wiped at any time leaves all that it would have left anyway" (
+  turns: List<Turn>,
+  start_choice: u8,
+  ending_choice: u8,
+) with scenarios {
+  starts = [example, "dinner-gong 1 / play 3 D", "dinner-gong 1 / best 1 pRRgfRRgRRRRRRRRg"]
+  endings = ["q", "\x03", "SIGTERM", "SIGHUP", "end of input"]
+  (start, ending) = (starts[start_choice % starts.size], endings[ending_choice % endings.size])
+  wiped = turns.first_items(5)
+  on_machine(() => {
+    left_alone = wiped.map(turn => Turn { ..turn, wipe: none })
+    expect outcome_of("wiped", start, wiped, ending)
+      == outcome_of("kept", start, left_alone, ending)
   })
 }
