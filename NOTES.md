@@ -1,7 +1,7 @@
 # Notes
 
 ## Open questions about the spec
-- **How should the file hold a stride?** The ticket doesn't say, but by rules 12 and 17 one `u` has to take a stride back in the next run too. So a `play` line has `^`, `V`, `<` or `>` for each, under the same header. Older files still open, but an older game finds a line with a stride bad, and leaves the file alone.
+None.
 
 ## Rules that must always hold
 1. An animal learns only from a sound that it was close enough to hear, and food that it actually got. A sound that brings it nothing fades.
@@ -21,6 +21,7 @@
 15. A replay changes nothing that's kept.
 16. A stride leaves the yard just as the same steps would, pressed one by one.
 17. One `u` takes back exactly one stride, move or restart.
+18. A game whose file has gone missing or empty writes all of its progress back, or says that it couldn't.
 
 ## Other rules
 - The cook can share a spot with an animal, so a herd never traps her.
@@ -39,6 +40,7 @@
 - The yard is lost if the bull reaches the supper, the cook or an animal that isn't in a herd, even on the move that pens the last animal.
 - The news of a scoop names each animal that was expecting food, once: first those who gained trust, then those who ate but were already at 9, those who lost trust, and those who got nothing and stayed at 0. After any other move, it leaves out those who stayed at 0. The news of a loss replaces a scoop's, as it does any move's.
 - A key that's pressed during a rush or a charge skips to the end of it, and then counts as usual. But `e`, `h` and `?` only change what's shown, and let it run on.
+- Esc with a very quick second key is read as Alt and that key.
 - In a terminal smaller than 80 by 24, only the trust ledger is shown, and the keys still work. The ledger's numbers need 28 columns, and a row for the heading and for each animal, which is 7 at most. The bull's row needs one more, and gives way before any animal's.
 - The bull's row goes by where he is now, as an animal's does, so it changes as he charges. A noise that's made during a charge skips to the end of it, so it's heard from where he stops.
 - A restart can be undone, even one that follows a win, so a `play` line may pass through a win.
@@ -50,7 +52,8 @@
 - Entering a yard is a change to save, unless it's already the one last entered. A refused move isn't, and nor is an undo or a restart that does nothing.
 - When two games share a file, each save writes as `last` the yard that its own game last entered.
 - If two games' wins tie, the one that's already in the file stays.
-- If the file is removed during play, the next save has every best win that the game knows, but only the `play` lines that it has changed since it last saved.
+- When two games play one yard, the later save's moves stay.
+- What's written back to a missing or empty file is what this game loaded or played, without what another game has saved since. If the game can't even look at the file as it ends, that's a failed save.
 - A line of the file has single spaces and a plain number. A blank line, a carriage return or a yard such as "01" is malformed, and so is a `best` line with a stride.
 - A file needn't have a `last` line, or a newline at its end. With no `last`, the menu opens on yard 1.
 - An empty XDG_STATE_HOME or HOME counts as unset. With neither, and no `--save`, a save has nowhere to go.

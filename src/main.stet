@@ -35,6 +35,13 @@ fn save(edit app: App, file: SaveFile, wait: Duration) {
   app.note_saved()
 }
 
+// What was saved earlier has to be saved again if the file has since been removed or emptied.
+fn save_if_needed(edit app: App, file: SaveFile, wait: Duration) {
+  if not app.is_saved() or (not app.progress.is_empty() and file.is_blank()) {
+    save(edit app, file, wait)
+  }
+}
+
 // Takes over the terminal, runs the view until it ends, and then puts the terminal back.
 fn run_on_screen(edit state: Screen, file: SaveFile) -> ui.Ending {
   (ending, received) = terminal.full_screen(time_to_stop, screen => with ScreenIo = screen.io() {
@@ -53,10 +60,11 @@ fn run_on_screen(edit state: Screen, file: SaveFile) -> ui.Ending {
 
 // Returns whether all progress is saved, and otherwise says why not.
 fn save_before_exit(edit app: App, file: SaveFile) -> Bool {
-  if app.is_saved() { return true }
-
   // A closed terminal may bring a second SIGHUP, from the shell.
-  sockets.ignore_signals([:hup, :int, :term], () => save(edit app, file, wait_at_exit)) catch e {
+  sockets.ignore_signals(
+    [:hup, :int, :term],
+    () => save_if_needed(edit app, file, wait_at_exit),
+  ) catch e {
     Log.line("dinner-gong: progress isn't saved: {e}")
     return false
   }

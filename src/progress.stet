@@ -29,6 +29,10 @@ pub fn Progress.game(self, index: LevelIndex) -> read Game { @games[index].value
 
 pub fn Progress.best(self, index: LevelIndex) -> read Win? { @bests.get(index) }
 
+pub fn Progress.is_empty(self) -> Bool {
+  @last is none and @bests.is_empty() and @games.all(game => game.steps.is_empty())
+}
+
 pub fn Progress.keep_last(edit self, index: LevelIndex) { @last = index }
 
 pub fn Progress.keep_game(edit self, take game: Game) {

@@ -39,13 +39,22 @@ pub fn SaveFile.load(self) -> Progress {
   parse(path, contents, Progress())
 }
 
+// Returns whether the file is missing or empty.
+pub fn SaveFile.is_blank(self) -> Bool {
+  path = @path() else return true
+  found = io.stat(path) else return true
+  found.kind is :file and found.size == 0
+}
+
 // Another game may share the file, so this adds to what's there now. `played` has the yards whose
-// games are to be replaced, and `wait` is how long to wait for that game's save to end.
+// games are to be replaced, and `wait` is how long to wait for that game's save to end. A missing
+// or empty file gets every yard's game.
 pub fn SaveFile.save(self, progress: Progress, played: Set<LevelIndex>, wait: Duration) {
   path = @path() else fail Problem.no_state_folder
   if self is :in_state_folder(folder) { io.make_folders(folder) }
   io.update(path, wait: wait, contents => {
-    var saved = parse(path, contents else [], progress)
+    found = contents else []
+    var saved = if found.is_empty() { copy progress } else { parse(path, found, progress) }
     saved.merge(progress, played)
     save_format.format(saved).into_bytes()
   })

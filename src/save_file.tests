@@ -139,10 +139,11 @@ test "nothing is written until something changes" with scenarios {
   on_machine(() => {
     write_file("progress", file_of("dinner-gong 1 / last 1 / best 1 RRgfRRgRRRRRRRRg"))
     game = launch()
-    remove_file("progress")
+    write_file("progress", file_of("dinner-gong 1 / last 3"))  // Any save would change this.
     press(game, "vRRRR\x1b")
     press(game, "\rLsureh?\x1b")
-    expect quit_after(game, "D") == 0 and read_file("progress") is none
+    expect quit_after(game, "D") == 0
+    expect_file("dinner-gong 1 / last 3")
   })
 }
 
