@@ -3,8 +3,10 @@
 
 A simulated terminal never blocks, so only this can show what's saved when a real one does.
 """
+import contextlib
 import fcntl
 import os
+import re
 import select
 import signal
 import struct
@@ -17,6 +19,8 @@ from concurrent.futures import ThreadPoolExecutor
 from pathlib import Path
 
 KEYS = {"R": "\x1b[C", ">": "\x1b[1;2C"}
+CTRL_C, CTRL_L = "\x03", "\x0c"
+LEAVE_SCREEN = "\x1b[?1049l"
 NEARLY_WON = "dinner-gong 1\nlast 1\nplay 1 RRgfRRg>>>\n"
 WON = "dinner-gong 1\nlast 1\nbest 1 RRgfRRgRRRRRRRRg\n"
 
@@ -53,7 +57,7 @@ class Game:
     def __init__(self, file=None):
         self.file = file or Path(tempfile.mkdtemp(dir=".")) / "progress"
         self.keyboard, self.terminal = os.openpty()
-        fcntl.ioctl(self.terminal, termios.TIOCSWINSZ, struct.pack("4H", 24, 80, 0, 0))
+        fcntl.ioctl(self.terminal, termios.TIOCSWINSZ, struct.pack("4H", 60, 200, 0, 0))
         self.shell = subprocess.Popen(
             [sys.executable, "-c", SHELL, os.environ["PROGRAM"], "--save", self.file],
             stdin=self.terminal, stdout=subprocess.PIPE, bufsize=0, start_new_session=True)
@@ -65,10 +69,8 @@ class Game:
         return self
 
     def __exit__(self, *_):
-        try:
+        with contextlib.suppress(ProcessLookupError):
             self.signal(signal.SIGKILL)
-        except ProcessLookupError:
-            pass
         self.shell.wait()
         os.close(self.keyboard)
         os.close(self.terminal)
@@ -99,6 +101,16 @@ class Game:
     def stop_output(self):
         termios.tcflow(self.terminal, termios.TCOOFF)
 
+    def nearly_fill_output(self):
+        """Leaves the terminal's buffer with room for only part of a screen."""
+        writer = os.open(os.ttyname(self.terminal), os.O_WRONLY | os.O_NONBLOCK | os.O_NOCTTY)
+        while select.select([], [writer], [], 0.1)[1]:
+            with contextlib.suppress(BlockingIOError):
+                os.write(writer, b" ")
+        while not select.select([], [writer], [], 0.02)[1]:
+            os.read(self.keyboard, 64)
+        os.close(writer)
+
     def signal(self, number):
         os.kill(self.pid, number)
 
@@ -108,22 +120,64 @@ class Game:
         return self.shell.stdout.readline().decode().strip()
 
 
-def signal_on_frozen_terminal(number):
+# Each of these leaves a win that the file doesn't have, once the keys that it returns are pressed.
+def latest_move(game):
+    return "g"
+
+
+def removed_file(game):
+    game.press("g")
+    game.wait_for("Everybody's home")
+    wait_until(lambda: game.saved() == WON, "the win to be saved")
+    game.file.unlink()
+    return ""
+
+
+def failed_save(game):
+    game.file.write_text("bad")
+    game.press("g")
+    game.wait_for("Not saved")
+    game.wait_for("Everybody's home")
+    game.file.write_text(NEARLY_WON)
+    return ""
+
+
+def signal_on_frozen_terminal(leave_unsaved, freeze, last_key, number):
     with Game() as game:
         game.nearly_win()
-        game.stop_output()
-        game.press("g")
+        keys = leave_unsaved(game)
+        freeze(game)
+        game.press(keys + last_key)
         time.sleep(0.1)
         game.signal(number)
         assert game.next_report() == f"-{number.value}"
         assert game.saved() == WON, f"it saved {game.saved()!r}"
 
 
-cases = [(signal_on_frozen_terminal, number) for number in [signal.SIGTERM, signal.SIGHUP]]
+def signal_amid_keys():
+    with Game() as game:
+        game.press("\r" + "p" * 3000)
+        game.signal(signal.SIGTERM)
+        wait_until(lambda: game.shows(LEAVE_SCREEN), "the screen to close")
+        assert game.next_report() == "-15"
+        shown = int(re.findall(rb"Noises (\d+)", b"Noises 0" + game.output)[-1])
+        saved = re.findall("play 1 (p*)", game.saved() or "")
+        assert len("".join(saved)) >= shown, f"it showed {shown} noises, and saved fewer"
+
+
+UNSAVED = [latest_move, removed_file, failed_save]
+
+# What the game is doing when it finds the terminal frozen. Ctrl-L draws the whole screen.
+STALLS = [(Game.stop_output, key) for key in ["", "q", CTRL_C]] + [
+    (Game.nearly_fill_output, CTRL_L)]
+
+cases = [(signal_on_frozen_terminal, unsaved, *stall, number)
+         for unsaved in UNSAVED for stall in STALLS for number in [signal.SIGTERM, signal.SIGHUP]]
+cases += [(signal_amid_keys,)]
 
 # Most of the time goes on waiting for a frozen game to end, so the cases run side by side.
 with ThreadPoolExecutor(len(cases)) as pool:
     runs = [(case, pool.submit(*case)) for case in cases]
-failures = [f"{case[0].__name__}{case[1:]}: {run.exception()!r}" for case, run in runs
-            if run.exception()]
+failures = [f"{[getattr(part, '__name__', part) for part in case]}: {run.exception()!r}"
+            for case, run in runs if run.exception()]
 sys.exit("\n".join(failures) or 0)
