@@ -22,6 +22,7 @@ None.
 16. A stride leaves the yard just as the same steps would, pressed one by one.
 17. One `u` takes back exactly one stride, move or restart.
 18. A game whose file has gone missing or empty writes all of its progress back, or says that it couldn't.
+19. A move that the game has taken is saved before it ends by SIGTERM or SIGHUP, if the file can be written.
 
 ## Other rules
 - The cook can share a spot with an animal, so a herd never traps her.

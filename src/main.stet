@@ -5,9 +5,11 @@ import cli
 import io
 import screen_io { ScreenIo }
 import sockets
+import tasks
 import terminal
 import extra/term_ui as ui
 import ./app { App }
+import ./held_cleanup { Held, HeldText, Holder }
 import ./save_file { SaveFile }
 import ./view { Screen }
 
@@ -30,46 +32,88 @@ const time_to_stop = 5s
 const wait_in_play = 500ms
 const wait_at_exit = 3s
 
+// A view that's still running this long after a signal is stuck partway through a frame.
+const time_for_view_to_end = 500ms
+
+// The app as the view last had it, or none once the view has ended.
+shared port Latest = Snapshot { put, get }
+
+type Snapshot { app: App? }
+
+fn Snapshot.put(edit self, take app: App?) { @app = app }
+fn Snapshot.get(self) -> App? { @app }
+
 fn save(edit app: App, file: SaveFile, wait: Duration) {
   file.save(app.progress, app.played, wait)
   app.note_saved()
 }
 
-// What was saved earlier has to be saved again if the file has since been removed or emptied.
-fn save_if_needed(edit app: App, file: SaveFile, wait: Duration) {
-  if not app.is_saved() or (not app.progress.is_empty() and file.is_blank()) {
-    save(edit app, file, wait)
+// Saves whatever the file lacks, even after a signal, or else says why not.
+fn save_before_exit(edit app: App, file: SaveFile) {
+  tasks.uncanceled(forever, () => {
+    // What was saved earlier has to be saved again if the file has since been removed or emptied.
+    if not app.is_saved() or (not app.progress.is_empty() and file.is_blank()) {
+      save(edit app, file, wait_at_exit)
+    }
+  }) catch e {
+    app.note_failed_save()
+    Log.line("dinner-gong: progress isn't saved: {e}")
   }
 }
 
-// Takes over the terminal, runs the view until it ends, and then puts the terminal back.
+fn run_view(edit state: Screen, file: SaveFile, view_ended: tasks.Notify) -> ui.Ending {
+  ending = ui.run(edit state, (edit draft, edit provider) => with ui.View = edit provider {
+    view.show(edit draft)
+    Latest.put(draft.app)
+    if draft.app.is_save_due and ui.every("save", save_delay) {
+      save(edit draft.app, file, wait_in_play) catch _ { draft.app.note_failed_save() }
+    }
+  })
+
+  Latest.put(none)
+  view_ended.wake_all()
+  ending
+}
+
+// A view that has sent half a frame to a frozen terminal never ends, so this saves in its place.
+fn save_if_view_is_stuck(file: SaveFile, view_ended: tasks.Notify) {
+  _ = tasks.uncanceled(
+    time_for_view_to_end,
+    () => view_ended.wait_until(() => Latest.get() is none),
+  )
+  var app = Latest.get() else return
+  save_before_exit(edit app, file)
+}
+
+// Runs the view until it ends, and saves before anything else can wait for the terminal.
+fn play(edit state: Screen, file: SaveFile) -> ui.Ending {
+  view_ended = tasks.Notify.new()
+  with Latest = Snapshot { app: state.app }, Held = HeldText {} {
+    ending = with ScreenIo = Holder {} {
+      tasks.cancel_when(
+        () => run_view(edit state, file, view_ended),
+        () => {
+          _ = tasks.sleep(forever)  // until a signal comes or the view ends
+          save_if_view_is_stuck(file, view_ended)
+        },
+      )
+    }
+
+    save_before_exit(edit state.app, file)
+    Held.send()
+    ending
+  }
+}
+
+// Takes over the terminal for the game, and then puts it back.
 fn run_on_screen(edit state: Screen, file: SaveFile) -> ui.Ending {
   (ending, received) = terminal.full_screen(time_to_stop, screen => with ScreenIo = screen.io() {
-    ui.run(edit state, (edit draft, edit provider) => with ui.View = edit provider {
-      view.show(edit draft)
-      if draft.app.is_save_due and ui.every("save", save_delay) {
-        save(edit draft.app, file, wait_in_play) catch _ { draft.app.note_failed_save() }
-      }
-    })
+    play(edit state, file)
   })
 
   // If a signal stopped the program, it exits by that signal once main has returned.
   if received is some(signal) { Signals.exit_with_signal(signal) }
   ending
-}
-
-// Returns whether all progress is saved, and otherwise says why not.
-fn save_before_exit(edit app: App, file: SaveFile) -> Bool {
-  // A closed terminal may bring a second SIGHUP, from the shell.
-  sockets.ignore_signals(
-    [:hup, :int, :term],
-    () => save_if_needed(edit app, file, wait_at_exit),
-  ) catch e {
-    Log.line("dinner-gong: progress isn't saved: {e}")
-    return false
-  }
-
-  true
 }
 
 pub fn main() -> u8 {
@@ -83,13 +127,11 @@ pub fn main() -> u8 {
   progress = file.load() catch e { return io.report(1, "dinner-gong: can't load progress: {e}") }
   var state = Screen(progress)
   ending = run_on_screen(edit state, file) catch e {
-    _ = save_before_exit(edit state.app, file)
     return io.report(1, "dinner-gong: can't use the terminal: {e}")
   }
 
-  is_saved = save_before_exit(edit state.app, file)
   match ending {
-    :quit => if is_saved { 0 } else { 1 }
+    :quit => if state.app.is_saved() { 0 } else { 1 }
     :interrupted => 130  // as a shell reports Ctrl-C
   }
 }
