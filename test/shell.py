@@ -19,7 +19,7 @@ from concurrent.futures import ThreadPoolExecutor
 from pathlib import Path
 
 KEYS = {"R": "\x1b[C", ">": "\x1b[1;2C"}
-CTRL_C, CTRL_L = "\x03", "\x0c"
+CTRL_C, CTRL_L, CTRL_Z = "\x03", "\x0c", "\x1a"
 LEAVE_SCREEN = "\x1b[?1049l"
 NEARLY_WON = "dinner-gong 1\nlast 1\nplay 1 RRgfRRg>>>\n"
 WON = "dinner-gong 1\nlast 1\nbest 1 RRgfRRgRRRRRRRRg\n"
@@ -114,6 +114,11 @@ class Game:
     def signal(self, number):
         os.kill(self.pid, number)
 
+    def resume(self):
+        self.wait_for(LEAVE_SCREEN)
+        self.output = b""
+        self.signal(signal.SIGCONT)
+
     def next_report(self):
         """On a frozen terminal, the game takes up to 12 seconds to end."""
         assert select.select([self.shell.stdout], [], [], 15)[0], "it neither ended nor stopped"
@@ -158,11 +163,39 @@ def signal_amid_keys():
     with Game() as game:
         game.press("\r" + "p" * 3000)
         game.signal(signal.SIGTERM)
-        wait_until(lambda: game.shows(LEAVE_SCREEN), "the screen to close")
+        game.wait_for(LEAVE_SCREEN)
         assert game.next_report() == "-15"
         shown = int(re.findall(rb"Noises (\d+)", b"Noises 0" + game.output)[-1])
         saved = re.findall("play 1 (p*)", game.saved() or "")
         assert len("".join(saved)) >= shown, f"it showed {shown} noises, and saved fewer"
+
+
+def ctrl_z_straight_after_a_win():
+    with Game() as game:
+        game.nearly_win()
+        game.press("g" + CTRL_Z)
+        assert game.next_report() == "suspended"
+        assert game.saved() == WON, f"it saved {game.saved()!r}"
+        with Game(game.file) as second:
+            second.wait_for("won with 3 noises")
+        game.resume()
+        game.wait_for("Everybody's home")
+
+
+def ctrl_z_when_the_save_fails():
+    with Game() as game:
+        game.nearly_win()
+        game.file.write_text("bad")
+        game.press("g" + CTRL_Z)
+        assert game.next_report() == "suspended"
+        game.resume()
+        game.wait_for("Not saved")
+        assert game.saved() == "bad"
+        game.file.write_text(NEARLY_WON)
+        game.press("q")
+        game.wait_for(LEAVE_SCREEN)
+        assert game.next_report() == "0" and game.saved() == WON
+        assert not game.shows("isn't saved")
 
 
 UNSAVED = [latest_move, removed_file, failed_save]
@@ -173,7 +206,7 @@ STALLS = [(Game.stop_output, key) for key in ["", "q", CTRL_C]] + [
 
 cases = [(signal_on_frozen_terminal, unsaved, *stall, number)
          for unsaved in UNSAVED for stall in STALLS for number in [signal.SIGTERM, signal.SIGHUP]]
-cases += [(signal_amid_keys,)]
+cases += [(signal_amid_keys,), (ctrl_z_straight_after_a_win,), (ctrl_z_when_the_save_fails,)]
 
 # Most of the time goes on waiting for a frozen game to end, so the cases run side by side.
 with ThreadPoolExecutor(len(cases)) as pool:
