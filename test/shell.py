@@ -198,14 +198,46 @@ def ctrl_z_when_the_save_fails():
         assert not game.shows("isn't saved")
 
 
+def by_key(game, keys):
+    game.press(keys + CTRL_Z)
+
+
+def by_signal(game, keys):
+    game.press(keys)
+    time.sleep(0.05)
+    game.signal(signal.SIGTSTP)
+
+
+def suspended_game_has_saved(leave_unsaved, suspend):
+    with Game() as game:
+        game.nearly_win()
+        suspend(game, leave_unsaved(game))
+        assert game.next_report() == "suspended"
+        assert game.saved() == WON, f"it saved {game.saved()!r}"
+
+        # It carries on, and does as well a second time.
+        game.resume()
+        game.wait_for("Everybody's home")
+        suspend(game, "u")
+        assert game.next_report() == "suspended"
+        assert game.saved() == WON + "play 1 RRgfRRg>>>\n", f"it saved {game.saved()!r}"
+
+        # This is what a shell's kill does.
+        game.signal(signal.SIGTERM)
+        game.resume()
+        assert game.next_report() == "-15"
+
+
 UNSAVED = [latest_move, removed_file, failed_save]
 
 # What the game is doing when it finds the terminal frozen. Ctrl-L draws the whole screen.
-STALLS = [(Game.stop_output, key) for key in ["", "q", CTRL_C]] + [
-    (Game.nearly_fill_output, CTRL_L)]
+STALLS = [(Game.stop_output, key) for key in ["", "q", CTRL_C, CTRL_Z]]
+STALLS += [(Game.nearly_fill_output, CTRL_L)]
 
 cases = [(signal_on_frozen_terminal, unsaved, *stall, number)
          for unsaved in UNSAVED for stall in STALLS for number in [signal.SIGTERM, signal.SIGHUP]]
+cases += [(suspended_game_has_saved, unsaved, suspend)
+          for unsaved in UNSAVED for suspend in [by_key, by_signal]]
 cases += [(signal_amid_keys,), (ctrl_z_straight_after_a_win,), (ctrl_z_when_the_save_fails,)]
 
 # Most of the time goes on waiting for a frozen game to end, so the cases run side by side.
