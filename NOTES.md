@@ -22,7 +22,7 @@ None.
 16. A stride leaves the yard just as the same steps would, pressed one by one.
 17. One `u` takes back exactly one stride, move or restart.
 18. A game whose file has gone missing or empty writes all of its progress back, or says that it couldn't.
-19. A move that the game has taken is saved before it ends by SIGTERM or SIGHUP, if the file can be written.
+19. A move that the game has taken is saved before it's suspended or ends by SIGTERM or SIGHUP, if the file can be written.
 
 ## Other rules
 - The cook can share a spot with an animal, so a herd never traps her.
@@ -58,5 +58,7 @@ None.
 - A line of the file has single spaces and a plain number. A blank line, a carriage return or a yard such as "01" is malformed, and so is a `best` line with a stride.
 - A file needn't have a `last` line, or a newline at its end. With no `last`, the menu opens on yard 1.
 - An empty XDG_STATE_HOME or HOME counts as unset. With neither, and no `--save`, a save has nowhere to go.
-- A save fails if another game holds the file for over half a second, or for over 3 seconds when this one is ending.
+- A save fails if another game holds the file for over half a second, or for over 3 seconds when this one is ending or being suspended.
+- SIGTSTP does what Ctrl-Z does, so on a frozen terminal it saves at once, but suspends only when the terminal recovers. SIGSTOP and SIGKILL give no chance to save.
+- Suspending also tries a failed save again, and writes back a missing or empty file. Keys that arrive along with Ctrl-Z, but after it, are dropped.
 - If Ctrl-C or a signal leaves progress unsaved, the game says why, as after `q`, but ends as that key or signal always does.

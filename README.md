@@ -44,7 +44,7 @@ It needs a terminal of 80 by 24, and draws the animals as pictures from 110 by 3
 
 Every yard keeps its own game, with all that can be undone, and its best win: fewest noises, then fewest moves, then the earlier. A won yard starts afresh when you next enter it.
 
-It's all saved within a second of each change, and as the game ends. The file is FILE with `--save FILE`, and otherwise dinner-gong/progress under XDG_STATE_HOME, or else under ~/.local/state.
+It's all saved within a second of each change, before Ctrl-Z suspends the game, and as the game ends. The file is FILE with `--save FILE`, and otherwise dinner-gong/progress under XDG_STATE_HOME, or else under ~/.local/state.
 
     dinner-gong 1
     last 2
@@ -56,7 +56,7 @@ It's all saved within a second of each change, and as the game ends. The file is
 - **Two games may share a file.** Each writes only `last`, the yards that it has played since it last saved, and wins that are new or better.
 - **If the file is removed or emptied during play,** the next save, or the game's ending, writes back all that the game has. So to start afresh, remove the file while no game is running.
 - **If the file is bad or can't be read,** the game exits 1 without starting, and names the file and its first bad line. Mend or remove that line.
-- **If a save fails,** play goes on, and the screen says "Not saved". It's tried again at each change and on quitting. If `q` leaves progress unsaved, the game says why and exits 1.
+- **If a save fails,** play goes on, and the screen says "Not saved". It's tried again at each change, on suspending and on quitting. If `q` leaves progress unsaved, the game says why and exits 1.
 - **If the terminal stops taking output,** SIGTERM or SIGHUP still saves every move that the game has taken, and ends it within about 12 seconds. But the game takes only the first key that's pressed on a frozen terminal. Further keys wait until it recovers, and are lost if the game ends first.
 
 ## What's proved
@@ -91,7 +91,7 @@ src/promises.stet and src/outcome.stet have most of the terms that the proofs ar
 - That each key makes its own move, that a move made during a rush can be undone, that a restart goes back to the start, and the menu's scores and "in play". That a win counts if you leave during its last rush, and that the menu's ending waits for all ten yards.
 - That Shift with an arrow strides in a yard, and does nothing on the menu or in a replay. That a stride arrives at once with its first step's news, and that a best win counts every one of its steps.
 - The file: that it reads back as it was written, which lines are bad, and that a bad file is never overwritten. That a save comes in time, starts from what's in the file, keeps another game's progress, writes everything back to a missing or empty file, and is whole after a simulated kill, power cut or disk fault.
-- That progress is saved before the game ends, even on a frozen terminal.
+- That progress is saved before the game is suspended or ends, even on a frozen terminal.
 - That a replay shows what play showed, and changes nothing that's kept. That "Not saved" hides nothing.
 - That the bull's row marks just the noises that he would hear, and gives way before any animal's in a short terminal.
 - That the rules under `?` give the numbers that the game plays by, and fit with everything else at 80 by 24 and 110 by 33.

@@ -27,10 +27,10 @@ const save_delay = 200ms
 // How long the program has to finish after a signal such as SIGTERM.
 const time_to_stop = 5s
 
-// How long a save waits for another game's. In play, the screen stands still meanwhile. The last
-// save has no second chance, but has to fit in the time to stop.
+// How long a save waits for another game's. In play, the screen stands still meanwhile. A save
+// before ending or suspending may have no second chance, but has to fit in the time to stop.
 const wait_in_play = 500ms
-const wait_at_exit = 3s
+const wait_on_leaving = 3s
 
 // A view that's still running this long after a signal is stuck partway through a frame.
 const time_for_view_to_end = 500ms
@@ -48,16 +48,17 @@ fn save(edit app: App, file: SaveFile, wait: Duration) {
   app.note_saved()
 }
 
-// Saves whatever the file lacks, even after a signal, or else says why not.
-fn save_before_exit(edit app: App, file: SaveFile) {
+// Saves whatever the file lacks, even after a signal. If that fails, a game that's ending says why,
+// and one that's suspending shows it later.
+fn save_before_leaving(edit app: App, file: SaveFile, is_suspending: Bool) {
   tasks.uncanceled(forever, () => {
     // What was saved earlier has to be saved again if the file has since been removed or emptied.
     if not app.is_saved() or (not app.progress.is_empty() and file.is_blank()) {
-      save(edit app, file, wait_at_exit)
+      save(edit app, file, wait_on_leaving)
     }
   }) catch e {
     app.note_failed_save()
-    Log.line("dinner-gong: progress isn't saved: {e}")
+    if not is_suspending { Log.line("dinner-gong: progress isn't saved: {e}") }
   }
 }
 
@@ -75,40 +76,49 @@ fn run_view(edit state: Screen, file: SaveFile, view_ended: tasks.Notify) -> ui.
   ending
 }
 
-// A view that has sent half a frame to a frozen terminal never ends, so this saves in its place.
-fn save_if_view_is_stuck(file: SaveFile, view_ended: tasks.Notify) {
-  _ = tasks.uncanceled(
-    time_for_view_to_end,
-    () => view_ended.wait_until(() => Latest.get() is none),
-  )
-  var app = Latest.get() else return
-  save_before_exit(edit app, file)
+// Waits until the view ends or a signal stops it, and returns whether that was SIGTSTP. A view that
+// has sent half a frame to a frozen terminal can't end, so this saves in its place.
+fn watch_view(file: SaveFile, signals: sockets.SignalQueue, view_ended: tasks.Notify) -> Bool {
+  is_suspending = signals.next() is some(:tstp)
+  tasks.cancel_siblings()
+  _ = tasks.uncanceled(time_for_view_to_end, () => {
+    view_ended.wait_until(() => Latest.get() is none)
+  })
+
+  var app = Latest.get() else return is_suspending
+  save_before_leaving(edit app, file, is_suspending)
+  is_suspending
 }
 
-// Runs the view until it ends, and saves before anything else can wait for the terminal.
-fn play(edit state: Screen, file: SaveFile) -> ui.Ending {
+// Runs the view, and saves before anything else can wait for the terminal. Returns none if the game
+// is to be suspended.
+fn play(edit state: Screen, file: SaveFile, signals: sockets.SignalQueue) -> ui.Ending? {
   view_ended = tasks.Notify.new()
   with Latest = Snapshot { app: state.app }, Held = HeldText {} {
-    ending = with ScreenIo = Holder {} {
-      tasks.cancel_when(
+    (ending, is_by_signal) = with ScreenIo = Holder {} {
+      tasks.race(
         () => run_view(edit state, file, view_ended),
-        () => {
-          _ = tasks.sleep(forever)  // until a signal comes or the view ends
-          save_if_view_is_stuck(file, view_ended)
-        },
+        () => watch_view(file, signals, view_ended),
       )
     }
 
-    save_before_exit(edit state.app, file)
+    is_by_key = replace(edit state.wants_to_suspend, false)
+    is_suspending = if ending is :quit { is_by_key } else { is_by_signal }
+    save_before_leaving(edit state.app, file, is_suspending)
     Held.send()
-    ending
+    if is_suspending { none } else { ending }
   }
 }
 
 // Takes over the terminal for the game, and then puts it back.
 fn run_on_screen(edit state: Screen, file: SaveFile) -> ui.Ending {
   (ending, received) = terminal.full_screen(time_to_stop, screen => with ScreenIo = screen.io() {
-    play(edit state, file)
+    loop {
+      // Suspending takes a SIGTSTP that isn't caught, so it has to come after this call.
+      played = sockets.receive_signals([:tstp], signals => play(edit state, file, signals))
+      if played is some(ending) { return ending }
+      _ = ScreenIo.suspend()
+    }
   })
 
   // If a signal stopped the program, it exits by that signal once main has returned.

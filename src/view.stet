@@ -40,7 +40,13 @@ type Pane = brief | hint | rules
 
 type Page = menu(selected: LevelIndex) | yard | replay(Replay)
 
-pub type Screen { pub app: App, page: Page, pane: Pane = :brief, previewed: Sound? = none }
+pub type Screen {
+  pub app: App,
+  page: Page,
+  pane: Pane = :brief,
+  previewed: Sound? = none,
+  pub wants_to_suspend: Bool = false,
+}
 
 pub fn Screen.new(progress: Progress) -> Screen {
   Screen { app: App(progress), page: :menu(progress.last else 0) }
@@ -55,6 +61,12 @@ pub fn show(edit screen: Screen) {
   }
 
   if ui.is_pressed(:char('q')) { ui.quit() }
+
+  // Left alone, Ctrl-Z would suspend the game before main could save.
+  if ui.is_pressed(:char('z'), mods: :ctrl) {
+    screen.wants_to_suspend = true
+    ui.quit()
+  }
 }
 
 fn menu_page(edit screen: Screen, selected: LevelIndex) {
