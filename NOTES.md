@@ -1,7 +1,7 @@
 # Notes
 
 ## Open questions about the spec
-None.
+- **What about a link that leaves the game's folder and comes back by another link?** The ticket wants working links kept, but the game can't look outside its folder without the runtime printing its paragraph. So such a link is followed if it goes through the folder as XDG_STATE_HOME or HOME writes it, or ends in the name of a file that's in the folder. Any other gets the one line. The paragraph still comes if such a link turns out not to come back, or if `--save` names a link to a refused link.
 
 ## Rules that must always hold
 1. An animal learns only from a sound that it was close enough to hear, and food that it actually got. A sound that brings it nothing fades.
@@ -55,6 +55,7 @@ None.
 - If two games' wins tie, the one that's already in the file stays.
 - When two games play one yard, the later save's moves stay.
 - What's written back to a missing or empty file is what this game loaded or played, without what another game has saved since. If the game can't even look at the file as it ends, that's a failed save.
+- A link is judged at each load and save, by where its chain ends. Both the folder under XDG_STATE_HOME and the one under HOME count as the game's, and a link can't lead from one to the other.
 - A line of the file has single spaces and a plain number. A blank line, a carriage return or a yard such as "01" is malformed, and so is a `best` line with a stride.
 - A file needn't have a `last` line, or a newline at its end. With no `last`, the menu opens on yard 1.
 - An empty XDG_STATE_HOME or HOME counts as unset. With neither, and no `--save`, a save has nowhere to go.

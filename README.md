@@ -56,6 +56,7 @@ It's all saved within a second of each change, before Ctrl-Z suspends the game, 
 - **Two games may share a file.** Each writes only `last`, the yards that it has played since it last saved, and wins that are new or better.
 - **If the file is removed or emptied during play,** the next save, or the game's ending, writes back all that the game has. So to start afresh, remove the file while no game is running.
 - **If the file is bad or can't be read,** the game exits 1 without starting, and names the file and its first bad line. Mend or remove that line.
+- **A link in the dinner-gong folder can't lead out of it.** The game says so and exits 1, even if the link is given to `--save`. Give `--save` the file that it leads to instead. The folder itself may be a link, and so may a FILE that's anywhere else.
 - **If a save fails,** play goes on, and the screen says "Not saved". It's tried again at each change, on suspending and on quitting. If `q` leaves progress unsaved, the game says why and exits 1.
 - **If the terminal stops taking output,** SIGTERM or SIGHUP still saves every move that the game has taken, and ends it within about 12 seconds. But the game takes only the first key that's pressed on a frozen terminal. Further keys wait until it recovers, and are lost if the game ends first.
 
@@ -92,6 +93,7 @@ src/promises.stet and src/outcome.stet have most of the terms that the proofs ar
 - That Shift with an arrow strides in a yard, and does nothing on the menu or in a replay. That a stride arrives at once with its first step's news, and that a best win counts every one of its steps.
 - The file: that it reads back as it was written, which lines are bad, and that a bad file is never overwritten. That a save comes in time, starts from what's in the file, keeps another game's progress, writes everything back to a missing or empty file, and is whole after a simulated kill, power cut or disk fault.
 - That progress is saved before the game is suspended or ends, even on a frozen terminal.
+- Which links are followed, and that the others get one line of advice.
 - That a replay shows what play showed, and changes nothing that's kept. That "Not saved" hides nothing.
 - That the bull's row marks just the noises that he would hear, and gives way before any animal's in a short terminal.
 - That the rules under `?` give the numbers that the game plays by, and fit with everything else at 80 by 24 and 110 by 33.

@@ -1,4 +1,6 @@
 // Where progress is kept between runs, and how it gets there.
+part links
+
 import io
 import settings
 import ./levels { LevelIndex }
@@ -7,30 +9,43 @@ import ./save_format
 
 pub type SaveFile = chosen(Path) | in_state_folder(Path) | nowhere
 
-pub type Problem = bad_line(file: Text, number: Size) | no_state_folder
+pub type Problem = bad_line(file: Text, number: Size) | link_leads_out(link: Text) | no_state_folder
 
 pub Problem is Shown {
   fn text(self) -> LogLine {
     match self {
       :bad_line(file, number) => "{file}: line {number} is bad"
+      :link_leads_out(link) => "{link} is a link that leads out of the game's folder, so give --save the file that it leads to"
       :no_state_folder => "XDG_STATE_HOME and HOME aren't set, so choose a file with --save"
     }
   }
 }
 
-pub fn SaveFile.usual() -> SaveFile {
-  folder = settings.path("XDG_STATE_HOME/dinner-gong")
-    else settings.path("HOME/.local/state/dinner-gong")
-    else return :nowhere
-  :in_state_folder(folder)
+// The first of these is the usual one.
+fn game_folders() -> List<Path> {
+  var folders = List<Path>()
+  if settings.path("XDG_STATE_HOME/dinner-gong") is some(folder) { folders.push(folder) }
+  if settings.path("HOME/.local/state/dinner-gong") is some(folder) { folders.push(folder) }
+  folders
 }
 
+pub fn SaveFile.usual() -> SaveFile {
+  :in_state_folder(game_folders().first() else return :nowhere)
+}
+
+// Fails if the path is a link that the game may not follow.
 fn SaveFile.path(self) -> Path? {
-  match self {
-    :chosen(path) => path
+  path: Path = match self {
+    :chosen(chosen) => chosen
     :in_state_folder(folder) => "{folder}/progress"
-    :nowhere => none
+    :nowhere => return none
   }
+
+  if game_folders().any(folder => leads_out(path, folder)) {
+    fail Problem.link_leads_out(path.display())
+  }
+
+  path
 }
 
 pub fn SaveFile.load(self) -> Progress {

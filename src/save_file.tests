@@ -1,4 +1,5 @@
 // These tests run the real main on a simulated machine, with a terminal of 80 by 24.
+import file_details
 import tasks
 import extra/tui
 import server/scenarios {
@@ -454,5 +455,27 @@ test "a game whose file is wiped at any time leaves all that it would have left 
     left_alone = wiped.map(turn => Turn { ..turn, wipe: none })
     expect outcome_of("wiped", start, wiped, ending)
       == outcome_of("kept", start, left_alone, ending)
+  })
+}
+
+test "a link out of the game's folder is refused, but its file can be given to --save"
+    with scenarios {
+  is_made_in_play = each(false, true)
+  on_machine(["XDG_STATE_HOME=/state"], () => {
+    write_file("/other/kept", file_of("dinner-gong 1 / last 2 / play 2 UUU"))
+    write_file("/state/dinner-gong/notes", "")
+    link: Path = "/state/dinner-gong/progress"
+    if not is_made_in_play { file_details.make_symlink("/other/kept", link) }
+    game = launch("")
+    if is_made_in_play {
+      file_details.make_symlink("/other/kept", link)
+      game.type_text(typed("\rRq"))
+    }
+
+    expect game.wait_for_exit(5s) == 1 and game.stderr().lines().size == 1
+    expect game.stderr().contains("\"/state/dinner-gong/progress\" is a link that leads out")
+    expect file_details.link_target(link) == "/other/kept".bytes
+    expect quit_after(launch("--save /other/kept"), "\rD") == 0
+    expect read_file("/other/kept") == file_of("dinner-gong 1 / last 2 / play 2 UUUD")
   })
 }

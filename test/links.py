@@ -99,6 +99,7 @@ def links_that_are_not_the_usual_file():
     (top / "state/dinner-gong/progress").symlink_to(top / "other/file")
     (top / "progress").symlink_to("other/file")
     assert "line 1 is bad" in start(top, "--save", "progress")
+    assert "line 1 is bad" in start(top, "--save", top / "state/dinner-gong/../../other/file")
 
     # The folder under HOME is the game's too, even when it isn't the usual one.
     folder = top / "home/.local/state/dinner-gong"
