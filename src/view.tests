@@ -661,3 +661,19 @@ test "a yard lists every key, with room for the longest earshot and a failed sav
       + "r restart e earshot: whistle h hint ? rules Esc yards q quit Not saved"
   )
 }
+
+test "Space, Tab, v and x skip a rush, and are no move" {
+  var player = Player(0), watcher = Player(0)
+  _ = (player.press("RRgfRRg"), watcher.press("RRgfRRg"))
+  expect player.state.game().yard().is_in_motion()
+  expect player.press(each(" ", "\t", "v", "x")) == watcher.wait(30)
+  expect player.press("f").count("goat  ♪[6]") == 2
+  expect save_format.format(player.state.app.progress).ends_with("play 1 RRgfRRgf\n")
+}
+
+test "with no rush, Space changes nothing" {
+  var player = Player()
+  screen = player.press(each("", "s", "gf"))
+  before = copy player.state
+  expect player.press(" ") == screen and player.state == before
+}
