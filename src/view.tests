@@ -1,4 +1,5 @@
 // A Session runs the view with no terminal.
+import extra/tui { Mods }
 import ./animal { Kind }
 import ./art
 import ./grid { Direction }
@@ -676,4 +677,27 @@ test "with no rush, Space changes nothing" {
   screen = player.press(each("", "s", "gf"))
   before = copy player.state
   expect player.press(" ") == screen and player.state == before
+}
+
+fn every_key() -> List<Key> {
+  named: List<Key> = [:enter, :tab, :backspace, :escape, :up, :down, :left, :right, :home, :end]
+  rarer: List<Key> = [:page_up, :page_down, :insert, :delete, :function(1), :char('é')]
+  named + rarer + List.filled_by(95, at => Key.char(Char(u8(at + 32))))
+}
+
+test "any key does in a rush or a charge what it would after it, unless it only changes the view" {
+  (level, keys): (LevelIndex, Str) = each((0, "RRgfRRg"), (7, "RRR"))
+  (mods, expected): (Mods, Str) = each((:plain, "?eh"), (:shift, ""), (:alt, ""), (:ctrl, "clz"))
+  var moving = Player(level), watched = Player(level)
+  _ = (moving.press(keys), watched.press(keys))
+  _ = watched.wait(40)
+  letting_it_run = every_key().filter(key => {
+    var hasty = Player(level), patient = Player(level)
+    (hasty.state, patient.state) = (moving.state, watched.state)
+    hasty.session.send_event(:key(key, mods))
+    patient.session.send_event(:key(key, mods))
+    hasty.screen() != patient.screen() or hasty.state != patient.state
+  })
+
+  expect letting_it_run == expected.char_list().map(letter => Key.char(letter))
 }
