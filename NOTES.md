@@ -40,7 +40,7 @@
 - A pen's gate needn't be shut to win.
 - The yard is lost if the bull reaches the supper, the cook or an animal that isn't in a herd, even on the move that pens the last animal.
 - The news of a scoop names each animal that was expecting food, once: first those who gained trust, then those who ate but were already at 9, those who lost trust, and those who got nothing and stayed at 0. After any other move, it leaves out those who stayed at 0. The news of a loss replaces a scoop's, as it does any move's.
-- A key that's pressed during a rush or a charge skips to the end of it, and then counts as usual. But `e`, `h` and `?` only change what's shown, and let it run on.
+- A key that's pressed during a rush or a charge skips to the end of it, and then counts as usual. One with no other use, such as Space or Alt and a letter, only skips. But `e`, `h`, `?`, Ctrl-L and Ctrl-Z let it run on, as do the mouse and a paste.
 - Esc with a very quick second key is read as Alt and that key.
 - In a terminal smaller than 80 by 24, only the trust ledger is shown, and the keys still work. The ledger's numbers need 28 columns, and a row for the heading and for each animal, which is 7 at most. The bull's row needs one more, and gives way before any animal's.
 - The bull's row goes by where he is now, as an animal's does, so it changes as he charges. A noise that's made during a charge skips to the end of it, so it's heard from where he stops.

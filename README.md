@@ -30,6 +30,7 @@ It needs a terminal of 80 by 24, and draws the animals as pictures from 110 by 3
 | `f` | Throw a scoop of feed, for the animals within 2 steps of you |
 | `s` | Shut the gates beside you |
 | `u` `r` | Undo, restart |
+| Space, or any unused key | Skip to the end of a rush or a charge |
 | `e` `h` `?` | Show a noise's earshot, a hint, the rules |
 | Enter, Esc, `q` | Go on after a win, choose a yard, quit |
 | `v` on the menu | Replay that yard's best win: → plays a move, and ← takes one back |
@@ -87,7 +88,7 @@ src/promises.stet and src/outcome.stet have most of the terms that the proofs ar
 
 - That every yard can be won in par. Par is the best known, and you may beat it.
 - Who steps first in a crowd. It's proved that the step chosen for an animal closes its longer gap if it can, and enters a hedge only with a herd of called animals. That the rush then takes those steps, nearest animal first, is tested against a plain model.
-- That skipping a rush or a charge with a key gives the same yard as watching it. The rules for running, gates and the bull are proved of each step.
+- Which keys skip a rush or a charge, and that skipping one gives the same yard as watching it. The rules for running, gates and the bull are proved of each step.
 - That a map becomes the yard that it shows.
 - That each key makes its own move, that a move made during a rush can be undone, that a restart goes back to the start, and the menu's scores and "in play". That a win counts if you leave during its last rush, and that the menu's ending waits for all ten yards.
 - That Shift with an arrow strides in a yard, and does nothing on the menu or in a replay. That a stride arrives at once with its first step's news, and that a best win counts every one of its steps.

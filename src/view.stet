@@ -89,7 +89,21 @@ fn yard_page(edit screen: Screen) {
   if ui.is_pressed(:char('r')) { screen.app.restart() }
   if ui.is_pressed(:enter) { screen.go_on() }
   handle_shared_keys(edit screen)
+  skip_at_other_keys(edit screen)
   if is_beat_due(screen.app.game()) { screen.app.beat() }
+}
+
+// This only sees the keys that the calls before it haven't taken, and passes them on.
+fn skip_at_other_keys(edit screen: Screen) {
+  ui.on_event(event => {
+    match event {
+      :key(:char('c' | 'l' | 'z'), :ctrl) => {}  // These interrupt, redraw and suspend.
+      :key(_, _) => screen.app.finish_motion()
+      else => {}
+    }
+
+    false
+  })
 }
 
 fn replay_page(edit screen: Screen) {
