@@ -59,7 +59,7 @@ It's all saved within a second of each change, before Ctrl-Z suspends the game, 
 - **If the file is bad or can't be read,** the game exits 1 without starting, and names the file and its first bad line. Mend or remove that line.
 - **A link in the dinner-gong folder can't lead out of it.** The game says so and exits 1, even if the link is given to `--save`. Give `--save` the file that it leads to instead. The folder itself may be a link, and so may a FILE that's anywhere else.
 - **If a save fails,** play goes on, and the screen says "Not saved". It's tried again at each change, on suspending and on quitting. If `q` leaves progress unsaved, the game says why and exits 1.
-- **If the terminal stops taking output,** SIGTERM or SIGHUP still saves every move that the game has taken, and ends it within about 12 seconds. But the game takes only the first key that's pressed on a frozen terminal. Further keys wait until it recovers, and are lost if the game ends first.
+- **If the terminal stops taking output,** SIGTERM or SIGHUP still saves every move that the game has taken, and ends it within about 12 seconds. But on a frozen terminal the game may take only the first key that's pressed. Further keys wait until it recovers, and are lost if the game ends first.
 
 ## What's proved
 
