@@ -57,7 +57,7 @@ It's all saved within a second of each change, before Ctrl-Z suspends the game, 
 - **Two games may share a file.** Each writes only `last`, the yards that it has played since it last saved, and wins that are new or better.
 - **If the file is removed or emptied during play,** the next save, or the game's ending, writes back all that the game has. So to start afresh, remove the file while no game is running.
 - **If the file is bad or can't be read,** the game exits 1 without starting, and names the file and its first bad line. Mend or remove that line.
-- **A link in the dinner-gong folder can't lead out of it.** The game says so and exits 1, even if the link is given to `--save`. Give `--save` the file that it leads to instead. The folder itself may be a link, and so may a FILE that's anywhere else.
+- **A link in the dinner-gong folder can't lead out of it.** The game says so and exits 1, even if the link is given to `--save`. Give `--save` the file that it leads to instead. The folder itself may be a link, and so may a FILE that's anywhere else. A link that leaves the folder and comes back by another link may be refused, and a roundabout link may bring a longer message.
 - **If a save fails,** play goes on, and the screen says "Not saved". It's tried again at each change, on suspending and on quitting. If `q` leaves progress unsaved, the game says why and exits 1.
 - **If the terminal stops taking output,** SIGTERM or SIGHUP still saves every move that the game has taken, and ends it within about 12 seconds. But on a frozen terminal the game may take only the first key that's pressed. Further keys wait until it recovers, and are lost if the game ends first.
 

@@ -1,7 +1,7 @@
 // The claims say what each animal may do in a beat. What they leave open is how a crowd sorts
 // itself out: who steps first, and who is still in the herd when its turn at a hedge comes. This
-// checks that against a plain model, which is written from NOTES.md and shares no rule with the
-// game.
+// checks that against a plain model, which is written from README.md and NOTES.md and shares no
+// rule with the game.
 import random
 import ./animal { Animal, Kind }
 import ./grid { Spot }
