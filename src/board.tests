@@ -4,10 +4,10 @@ import ./ground { Tile }
 import ./helpers { after }
 import ./mind { Mind }
 import ./plan { Plan }
+import ./widgets { render }
 
 fn frame_of(yard: Yard, scale: Scale, previewed: Sound?) -> Frame {
-  var session = ui.Session.new((grid.width * scale.columns, grid.height * scale.rows))
-  session.render((edit provider) => with ui.View = edit provider { show(yard, scale, previewed) })
+  render(:board(yard, scale, previewed), grid.width * scale.columns, grid.height * scale.rows)
 }
 
 // Returns the text of the first `spots` spots of the top row, as it would look without color.

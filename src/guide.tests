@@ -1,6 +1,7 @@
-import ./helpers { after }
+import ./helpers { after, unwrapped }
 import ./mind { Mind }
 import ./plan { Plan }
+import ./widgets { render }
 
 test "the legend puts the right name beside each thing in the yard, and no others" {
   (symbol, expected) = each(
@@ -19,12 +20,7 @@ test "the legend puts the right name beside each thing in the yard, and no other
     ('B', "↓B↓ bull"),
   )
   yard = Plan { map: "@{symbol}" }.build()
-  var session = ui.Session.new((80, 1))
-  drawn = session.render((edit provider) => with ui.View = edit provider {
-    show_legend(yard, :small, 80)
-  })
-
-  expect drawn.text().trim_end() == " @  you  {expected}"
+  expect render(:legend(yard, :small), 80, 1).text().trim_end() == " @  you  {expected}"
 }
 
 // Returns what a goat who trusts nothing makes of these moves, from this many steps away.
@@ -34,9 +30,7 @@ fn mind_after(steps: Size, letters: Str) -> Mind {
 }
 
 test "the numbers in the rules are the ones that are found by playing" {
-  var session = ui.Session.new((80, 12))
-  drawn = session.render((edit provider) => with ui.View = edit provider { show_rules() })
-  rules = drawn.text().words().list().join(" ")
+  rules = unwrapped(render(:rules, 80, 12).text())
 
   var gong = 0, whistle = 0, pail = 0, feed = 0
   for steps in 1..=14 {

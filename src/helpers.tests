@@ -80,3 +80,6 @@ table sent_for(key: Char) -> Text {
 pub fn menu_record(screen: Str, level: LevelIndex) -> Text? {
   (try screen.cut_text(levels[level].title).1).cut('\n').0.trim()
 }
+
+// Returns the screen as one line, so that a sentence can be found however it's wrapped.
+pub fn unwrapped(screen: Str) -> Text { screen.words().list().join(" ") }

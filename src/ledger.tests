@@ -3,11 +3,11 @@ import ./ground { Tile }
 import ./helpers { after }
 import ./mind { Mind, Trust }
 import ./plan { Plan }
+import ./widgets { render }
 
 // Returns the rows between the heading and the key.
 fn rows_of(yard: Yard) -> List<Text> {
-  var session = ui.Session.new((width, 12))
-  drawn = session.render((edit provider) => with ui.View = edit provider { show(yard) }).text()
+  drawn = render(:ledger(yard), width, 12).text()
   lines = drawn.lines()
   key = lines.find_where(line => line.starts_with("[n]")) else panic("the ledger has a key")
   lines[1..key].map(line => Text(line.trim_end()))

@@ -3,7 +3,7 @@ import extra/tui { Mods }
 import ./animal { Kind }
 import ./art
 import ./grid { Direction }
-import ./helpers { after, menu_record, solutions, stride_by_steps, typed }
+import ./helpers { after, menu_record, solutions, stride_by_steps, typed, unwrapped }
 import ./levels { levels }
 import ./save_format
 import ./yard { Yard }
@@ -158,9 +158,6 @@ test "the news tells of lessons, losses and wins" {
   _ = player.press(solutions[1])
   expect player.wait(30).contains("That took 4 noises, which is par.")
 }
-
-// Returns the screen as one line, so that a sentence can be found however it's wrapped.
-fn unwrapped(screen: Str) -> Text { screen.words().list().join(" ") }
 
 test "the news of a scoop names each animal that was expecting food" {
   (level, keys, sentences): (LevelIndex, Str, List<Text>) = each(
