@@ -1,15 +1,10 @@
-import ./game { Step }
-import ./helpers { after, move_for, solutions }
+import ./helpers { after, first_win, first_win_by_strides, steps_for, take_steps }
 import ./levels { levels }
 import ./yard { Phase, Yard }
 
 fn App.play_all(edit self, letters: Str) {
-  for letter in letters.chars { @play(move_for(letter) else panic("no move is {letter}")) }
+  take_steps(edit self, steps_for(letters))
   @finish_motion()
-}
-
-fn steps_for(letters: Str) -> List<Step> {
-  letters.char_list().map(letter => Step.move(move_for(letter) else panic("no move is {letter}")))
 }
 
 test "undo retraces every move" (index: LevelIndex, moves: List<Move>) {
@@ -47,8 +42,10 @@ test "a restart can be undone" {
 }
 
 test "a move that won or lost the yard can be taken back, even before its rush has ended" {
-  (index, letters, ending) =
-    each((0, "RRgfRRgRRRRRRRR", Phase.won), (1, "gfUUURRRRRDDD", Phase.lost(:supper_ruined)))
+  (index, letters, ending) = each(
+    (0, first_win.trim_suffix("g"), Phase.won),
+    (1, "gfUUURRRRRDDD", Phase.lost(:supper_ruined)),
+  )
   var app = App(Progress())
   app.enter(index)
   app.play_all(letters)
@@ -65,7 +62,7 @@ test "a move that won or lost the yard can be taken back, even before its rush h
 
 test "a win counts whether its last rush is watched or skipped" {
   var app = App(Progress())
-  app.play_all("RRgfRRgRRRRRRRR")
+  app.play_all(first_win.trim_suffix("g"))
   app.play(:call(:gong))
   if each(false, true) {
     while app.game().yard().is_in_motion() { app.beat() }
@@ -78,9 +75,9 @@ test "a win counts whether its last rush is watched or skipped" {
 
 test "the best win of each yard is kept" {
   var app = App(Progress())
-  app.play_all("p" + solutions[0])
+  app.play_all("p" + first_win)
   expect app.progress.best(0)?.noises == 4 and app.progress.best(1) is none
-  for letters in [solutions[0], "pp" + solutions[0]] {
+  for letters in [first_win, "pp" + first_win] {
     app.enter(0)
     app.play_all(letters)
     expect app.game().yard().phase == :won and app.progress.best(0)?.noises == 3
@@ -101,10 +98,10 @@ test "the best win has the fewest noises, then the fewest moves, and then came f
   var app = App(Progress())
   for detour in [first, second] {
     app.enter(0)
-    app.play_all(detour + solutions[0])
+    app.play_all(detour + first_win)
   }
 
-  expect app.progress.best(0)?.steps == steps_for(kept + solutions[0])
+  expect app.progress.best(0)?.steps == steps_for(kept + first_win)
 }
 
 test "a win leaves out what was undone, and what came before the last restart" {
@@ -116,8 +113,8 @@ test "a win leaves out what was undone, and what came before the last restart" {
 
   app.play_all("p")
   app.undo()
-  app.play_all(solutions[0])
-  expect app.progress.best(0)?.steps == steps_for(solutions[0])
+  app.play_all(first_win)
+  expect app.progress.best(0)?.steps == steps_for(first_win)
 }
 
 test "each yard keeps its own moves" {
@@ -136,7 +133,7 @@ test "each yard keeps its own moves" {
 
 test "a won yard starts afresh, with nothing to undo" {
   var app = App(Progress())
-  app.play_all(solutions[0])
+  app.play_all(first_win)
   if each(false, true) { app.enter(1) }
   app.enter(0)
   app.undo()
@@ -157,12 +154,10 @@ test "a stride is undone as a whole, and a refused one isn't a move" {
 test "a win has its strides as single steps, so they make it no better" {
   (walked, strode, kept) = each(("UD", "RL", "UD"), ("p", "RL", "RL"), ("UD", "", ""))
   var app = App(Progress())
-  app.play_all(walked + solutions[0])
+  app.play_all(walked + first_win)
   app.enter(0)
   app.stride(:down)
   app.restart()
-  app.play_all("{strode}RRgfRRg")
-  for _ in 0..3 { app.stride(:right) }
-  app.play_all("g")
-  expect app.game().is_won() and app.progress.best(0)?.steps == steps_for(kept + solutions[0])
+  app.play_all(strode + first_win_by_strides)
+  expect app.game().is_won() and app.progress.best(0)?.steps == steps_for(kept + first_win)
 }

@@ -1,4 +1,6 @@
 // Short ways to write moves, keys and files in tests.
+import ./app { App }
+import ./game { Step }
 import ./grid { Direction }
 import ./levels { LevelIndex, levels }
 import ./yard { Move, Yard }
@@ -17,7 +19,15 @@ pub const solutions: List<Text> = [
   "LwfDgfRDDwLLLwRRRUUUUUURgDDDLLLLgwDRRRRRRRDRgRRRRDRg",  // The Whole Ranch
 ]
 
-pub table move_for(letter: Char) -> Move? {
+// Yard 1's winning line, and the same win with strides.
+pub const first_win: Text = solutions[0]
+pub const first_win_by_strides: Text = first_win.replace("RRRRRRRR", ">>>")
+
+// The lines of a file that has one of each kind, for `file_of`.
+pub const example_lines: Text = "dinner-gong 1 / last 2 / best 1 {first_win} / play 2 DrUUUwgf"
+
+// The tests read letters for themselves, so that a slip in the game's own tables can't hide.
+pub table move_for(letter: Char) -> Move {
   'U'  => :walk(:up)
   'D'  => :walk(:down)
   'L'  => :walk(:left)
@@ -27,13 +37,35 @@ pub table move_for(letter: Char) -> Move? {
   'w'  => :call(:whistle)
   'p'  => :call(:pail)
   'f'  => :feed
-  else => none
+  else => panic("no move is {letter}")
+}
+
+pub table step_of(letter: Char) -> Step {
+  '^'  => :stride(:up)
+  'V'  => :stride(:down)
+  '<'  => :stride(:left)
+  '>'  => :stride(:right)
+  'r'  => :restart
+  else => :move(move_for(letter))
+}
+
+pub fn steps_for(letters: Str) -> List<Step> { letters.char_list().map(step_of) }
+
+// Any rush or charge that the last step sets off is left to run.
+pub fn take_steps(edit app: App, steps: [Step]) {
+  for step in steps {
+    match step {
+      :move(move) => app.play(move)
+      :stride(direction) => app.stride(direction)
+      :restart => app.restart()
+    }
+  }
 }
 
 // Returns the yard after a move for each letter, with each played out to its end.
 pub fn after(take yard: Yard, letters: Str) -> Yard {
   for letter in letters.chars {
-    yard.play(move_for(letter) else panic("no move is {letter}"))
+    yard.play(move_for(letter))
     yard.settle()
   }
 

@@ -6,7 +6,7 @@ import ./plan { Plan }
 fn news_of(map: Str, earlier: Str, final: Char) -> Text {
   start = Plan { map, animals: List.filled(3, (:goat, Mind(gong: 2))), scoops: 1 }.build()
   before = after(start, earlier)
-  report(before, move_for(final) else panic("it's a move"), after(before, "{final}"))
+  report(before, move_for(final), after(before, "{final}"))
 }
 
 expect news_of("@...123", "", 'R') == ""
@@ -37,7 +37,7 @@ test "the news only says that nobody heard a noise if it stirred nobody" {
 
   called = after(start, "{letter}")
   is_stirred = called.animals != start.animals or called.bull != start.bull
-  of_noise = report(start, move_for(letter) else panic("it's a move"), called)
+  of_noise = report(start, move_for(letter), called)
   expect of_noise.contains("Nobody") == not is_stirred
 
   of_feed = report(called, :feed, after(called, "f"))

@@ -5,10 +5,8 @@ import extra/tui
 import server/scenarios {
   HostProcess, read_file, remove_file, set_disk_fault, start_command, wait, write_file,
 }
-import ./helpers { file_of, menu_record, typed }
+import ./helpers { example_lines, file_of, first_win, first_win_by_strides, menu_record, typed }
 import ./main
-
-const example = "dinner-gong 1 / last 2 / best 1 RRgfRRgRRRRRRRRg / play 2 DrUUUwgf"
 
 fn on_machine(variables: [Str] = [], story: fn()) {
   scenarios.run(main.main, autostart: false, settings: variables, story)
@@ -70,8 +68,8 @@ test "one u takes back a stride in the next run too" with scenarios {
 
 test "a win, a restart and the last yard are kept for the next run" with scenarios {
   on_machine(() => {
-    expect quit_after(launch(), "\rRRgfRRgRRRRRRRRg\rrDrUUUwgff") == 0
-    expect_file(example)
+    expect quit_after(launch(), "\r{first_win}\rrDrUUUwgff") == 0
+    expect_file(example_lines)
 
     game = launch()
     expect menu_record(screen(game), 0) == "par 3   won with 3 noises ★"
@@ -97,16 +95,16 @@ test "several yards are kept at once, and a lost one stays lost" with scenarios 
 test "only a better win replaces the best, even if it's cut short by Ctrl-C" with scenarios {
   on_machine(() => {
     game = launch()
-    press(game, "\rpRRgfRRgRRRRRRRRg\x1b")
+    press(game, "\rp{first_win}\x1b")
     expect menu_record(screen(game), 0) == "par 3   won with 4 noises"
     for detour in ["RL", "UD"] {
-      press(game, "\r{detour}RRgfRRgRRRRRRRRg\x1b")
-      expect_file("dinner-gong 1 / last 1 / best 1 RLRRgfRRgRRRRRRRRg")
+      press(game, "\r{detour}{first_win}\x1b")
+      expect_file("dinner-gong 1 / last 1 / best 1 RL{first_win}")
     }
 
-    press(game, "\rgrRRgfRRgRRRRRRRRg\x03")
+    press(game, "\rgr{first_win}\x03")
     expect game.exit_code() == 130
-    expect_file("dinner-gong 1 / last 1 / best 1 RRgfRRgRRRRRRRRg")
+    expect_file("dinner-gong 1 / last 1 / best 1 {first_win}")
 
     next = launch()
     press(next, "\rR\x1b")
@@ -116,7 +114,7 @@ test "only a better win replaces the best, even if it's cut short by Ctrl-C" wit
 
 test "a saved win can be replayed, which leaves the file as it was" with scenarios {
   on_machine(() => {
-    write_file("progress", file_of(example))
+    write_file("progress", file_of(example_lines))
     game = launch()
     listed = screen(game)
     press(game, "v")
@@ -132,13 +130,13 @@ test "a saved win can be replayed, which leaves the file as it was" with scenari
     expect screen(game).contains("Everybody's home")
     press(game, "\r")
     expect screen(game) == listed and quit_after(game, "") == 0
-    expect_file(example)
+    expect_file(example_lines)
   })
 }
 
 test "nothing is written until something changes" with scenarios {
   on_machine(() => {
-    write_file("progress", file_of("dinner-gong 1 / last 1 / best 1 RRgfRRgRRRRRRRRg"))
+    write_file("progress", file_of("dinner-gong 1 / last 1 / best 1 {first_win}"))
     game = launch()
     write_file("progress", file_of("dinner-gong 1 / last 3"))  // Any save would change this.
     press(game, "vRRRR\x1b")
@@ -195,10 +193,10 @@ test "without --save, the file is in the state folder, which is made as needed" 
 test "two games on one file keep each other's progress" with scenarios {
   on_machine(() => {
     (first, second) = (launch(), launch())
-    expect quit_after(first, "\rRRgfRRgRRRRRRRRg\rD") == 0
-    press(second, "\rpRRgfRRgRRRRRRRRg\x1b")
+    expect quit_after(first, "\r{first_win}\rD") == 0
+    press(second, "\rp{first_win}\x1b")
     expect quit_after(second, "DDDDDDDD\rL") == 0
-    expect_file("dinner-gong 1 / last 9 / best 1 RRgfRRgRRRRRRRRg / play 2 D / play 9 L")
+    expect_file("dinner-gong 1 / last 9 / best 1 {first_win} / play 2 D / play 9 L")
   })
 }
 
@@ -206,7 +204,7 @@ test "a bad file stops the game before it takes the screen, and is left as it wa
   (lines, named) = each(
     ("dinner-gong 1 / last 1 / best 1 RRgf", "line 3"),
     ("dinner-gong 1 / last 1 / play 1 L", "line 3"),
-    ("dinner-gong 1 / last 1 / play 1 RRgfRRgRRRRRRRRg", "line 3"),
+    ("dinner-gong 1 / last 1 / play 1 {first_win}", "line 3"),
     ("dinner-gong 1 / last 1 / play 1 Ru", "line 3"),
     ("dinner-gong 1 / last 1 / play 11 R", "line 3"),
     ("dinner-gong 2 / last 1", "line 1"),
@@ -298,10 +296,10 @@ test "a save leaves another game's yard alone, unless it's been played since the
 test "entering a won yard afresh leaves another game's moves there" with scenarios {
   on_machine(() => {
     (first, second) = (launch(), launch())
-    press(first, "\rRRgfRRgRRRRRRRRg\r\x1b")
+    press(first, "\r{first_win}\r\x1b")
     press(second, "\rU")
     press(first, "U\r")
-    expect_file("dinner-gong 1 / last 1 / best 1 RRgfRRgRRRRRRRRg / play 1 U")
+    expect_file("dinner-gong 1 / last 1 / best 1 {first_win} / play 1 U")
   })
 }
 
@@ -309,10 +307,10 @@ test "another game's win is replaced by a better one, but not by a tie" with sce
   (detour, kept) = each(("UD", "RL"), ("", ""))
   on_machine(() => {
     (first, second) = (launch(), launch())
-    press(first, "\rRLRRgfRRgRRRRRRRRg")
-    press(second, "\r{detour}RRgfRRgRRRRRRRRg")
+    press(first, "\rRL{first_win}")
+    press(second, "\r{detour}{first_win}")
     press(first, "\r")
-    expect_file("dinner-gong 1 / last 2 / best 1 {kept}RRgfRRgRRRRRRRRg")
+    expect_file("dinner-gong 1 / last 2 / best 1 {kept}{first_win}")
   })
 }
 
@@ -333,11 +331,11 @@ test "when two games save at once, each is saved or says that it had to give way
 
 test "a crash or a failing disk never leaves half a save" with scenarios {
   on_machine(() => {
-    expect quit_after(launch(), "\rRRgfRRgRRRRRRRR") == 0
+    expect quit_after(launch(), "\r{first_win.trim_suffix("g")}") == 0
     before = read_file("progress")
     game = launch()
     code = simulate(() => quit_after(game, "\rg"))
-    expect read_file("progress") == file_of("dinner-gong 1 / last 1 / best 1 RRgfRRgRRRRRRRRg")
+    expect read_file("progress") == file_of("dinner-gong 1 / last 1 / best 1 {first_win}")
       or (read_file("progress") == before and code != 0)
   })
 }
@@ -379,11 +377,11 @@ test "ending the game writes back a file that was removed or emptied" with scena
   on_machine(() => {
     write_file("progress", file_of("dinner-gong 1 / last 1 / play 2 UUU"))
     game = launch()
-    press(game, "\rRRgfRRg>>>g")
+    press(game, "\r{first_win_by_strides}")
     wipe_file(how)
     press(game, key)
     expect game.exit_code() == code
-    expect_file("dinner-gong 1 / last 1 / best 1 RRgfRRgRRRRRRRRg / play 2 UUU")
+    expect_file("dinner-gong 1 / last 1 / best 1 {first_win} / play 2 UUU")
   })
 }
 
@@ -423,7 +421,7 @@ type Turn { choice: u8, wipe: Wipe? }
 
 // Returns what's in the file after these turns, and the exit code.
 fn outcome_of(name: Str, start: Str, turns: [Turn], ending: Str) -> (Text?, Int?) {
-  keys = ["\r", "R", "Dg", "u", "r", "\x1b", "v", "\rRRgfRRg>>>g"]
+  keys = ["\r", "R", "Dg", "u", "r", "\x1b", "v", "\r{first_win_by_strides}"]
   write_file(name, file_of(start))
   game = launch("--save {name}")
   for turn in turns {
@@ -447,7 +445,7 @@ test "a game whose file is wiped at any time leaves all that it would have left 
   start_choice: u8,
   ending_choice: u8,
 ) with scenarios {
-  starts = [example, "dinner-gong 1 / play 3 D", "dinner-gong 1 / best 1 pRRgfRRgRRRRRRRRg"]
+  starts = [example_lines, "dinner-gong 1 / play 3 D", "dinner-gong 1 / best 1 p{first_win}"]
   endings = ["q", "\x03", "SIGTERM", "SIGHUP", "end of input"]
   (start, ending) = (starts[start_choice % starts.size], endings[ending_choice % endings.size])
   wiped = turns.first_items(5)

@@ -1,7 +1,7 @@
 import ./app { App }
-import ./helpers { file_of, solutions }
-
-const example = "dinner-gong 1 / last 2 / best 1 RRgfRRgRRRRRRRRg / play 2 DrUUUwgf"
+import ./helpers {
+  example_lines, file_of, first_win, first_win_by_strides, solutions, steps_for, take_steps,
+}
 
 expect parse("") == Progress()
 expect format(parse("dinner-gong 1\nlast 10")) == "dinner-gong 1\nlast 10\n"
@@ -9,11 +9,11 @@ expect format(parse("dinner-gong 1\nlast 10")) == "dinner-gong 1\nlast 10\n"
 test "a good file is written back as it was read" {
   text = file_of(
     each(
-      example,
+      example_lines,
       "dinner-gong 1",
       "dinner-gong 1 / play 1 R",
       "dinner-gong 1 / last 9 / play 1 Rr / play 9 Lg / play 10 L",
-      "dinner-gong 1 / last 1 / best 1 RRgfRRgRRRRRRRRg / play 1 RRgfRRgRRRRRRRRgr",
+      "dinner-gong 1 / last 1 / best 1 {first_win} / play 1 {first_win}r",
       "dinner-gong 1 / last 2 / play 2 pUURRRRRRDDRs",
       "dinner-gong 1 / play 1 >>^V<r> / play 8 >>",
     )
@@ -23,18 +23,18 @@ test "a good file is written back as it was read" {
 
 test "a line that's bad in itself is named" {
   line = each(
-    "best 1 RRgf",                // no win
-    "best 2 RRgfRRgRRRRRRRRg",    // another yard's win
-    "best 1 RRgfRRgRRRRRRRRgL",   // a move after the win
-    "best 1 grRRgfRRgRRRRRRRRg",  // moves before a restart
-    "best 1 RRgfRRg>>>g",         // strides
-    "play 1 <",                   // a refused stride
-    "play 8 >><",                 // a stride after the loss
-    "best 9 Lg",                  // lost
-    "play 1 L",                   // refused
-    "play 9 LgL",                 // a move after the loss
-    "play 1 RRgfRRgRRRRRRRRg",    // won
-    "play 1 r",                   // a restart that changed nothing
+    "best 1 RRgf",                    // no win
+    "best 2 {first_win}",             // another yard's win
+    "best 1 {first_win}L",            // a move after the win
+    "best 1 gr{first_win}",           // moves before a restart
+    "best 1 {first_win_by_strides}",  // strides
+    "play 1 <",                       // a refused stride
+    "play 8 >><",                     // a stride after the loss
+    "best 9 Lg",                      // lost
+    "play 1 L",                       // refused
+    "play 9 LgL",                     // a move after the loss
+    "play 1 {first_win}",             // won
+    "play 1 r",                       // a restart that changed nothing
     "play 1 RLr",
     "play 1 >^V<r",
     "play 1 Ru",
@@ -61,7 +61,7 @@ test "a line that's bad in itself is named" {
 }
 
 test "a line that's out of order, or a second of its kind, is named" {
-  (first, second) = ("best 1 {solutions[0]}", "best 2 {solutions[1]}")
+  (first, second) = ("best 1 {first_win}", "best 2 {solutions[1]}")
   lines = each(
     "last 1 / last 2",
     "play 1 R / last 1",
@@ -84,14 +84,10 @@ type Action = step(Step) | undo | enter(LevelIndex) | win
 
 fn App.act(edit self, action: Action) {
   match action {
-    :step(:move(move)) => @play(move)
-    :step(:stride(direction)) => @stride(direction)
-    :step(:restart) => @restart()
+    :step(step) => take_steps(edit self, [step])
     :undo => @undo()
     :enter(index) => @enter(index)
-    :win => for letter in "r{solutions[@game().level_index]}".char_list() {
-      @act(:step(step_for(letter) else panic("no step is {letter}")))
-    }
+    :win => take_steps(edit self, steps_for("r{solutions[@game().level_index]}"))
   }
 }
 
@@ -107,7 +103,7 @@ test "whatever is played is read back, apart from won games" (actions: List<Acti
 }
 
 test "a damaged file is refused, unless it's one that the game could write" {
-  var contents = file_of(example).into_bytes()
+  var contents = file_of(example_lines).into_bytes()
   (at, byte): (Int, u8) = (each(0..contents.size - 1), each('\n', ' ', '0', '3', 'L', 'r', 'f'))
   contents[at] = byte
   read_back = parse(contents) catch _ { return }
@@ -118,7 +114,7 @@ test "the games that are known make no difference to what's read" (
   before: List<Action>,
   since: List<Action>,
 ) {
-  var app = App(parse(file_of(example)))
+  var app = App(parse(file_of(example_lines)))
   for action in before.first_items(20) { app.act(action) }
   text = format(app.progress)
   for action in since.first_items(20) { app.act(action) }

@@ -2,8 +2,10 @@
 import extra/tui { Mods }
 import ./animal { Kind }
 import ./art
-import ./grid { Direction }
-import ./helpers { after, menu_record, solutions, stride_by_steps, typed, unwrapped }
+import ./helpers {
+  after, first_win, first_win_by_strides, menu_record, solutions, step_of, stride_by_steps, typed,
+  unwrapped,
+}
 import ./levels { levels }
 import ./save_format
 import ./yard { Yard }
@@ -69,13 +71,6 @@ test "u takes back a move, and r starts the yard again" {
   expect screen_after("gfRru") == screen_after("gfRLu")
 }
 
-table way_of(stride: Char) -> Direction {
-  '^'  => :up
-  'V'  => :down
-  '<'  => :left
-  else => :right
-}
-
 test "keys do what they would to a plain stack of yards" (level: LevelIndex, choices: List<u8>) {
   var player = Player(level), stack: List<Yard> = [levels[level].start()]
   keys = "UDLR^V<>gwpfsureh?x".char_list()
@@ -85,12 +80,15 @@ test "keys do what they would to a plain stack of yards" (level: LevelIndex, cho
       'u' => if stack.size > 1 { _ = stack.pop() }
       'r' => if top != stack[0] { stack.push(copy stack[0]) }
       'e' | 'h' | '?' | 'x' => {}
-      '^' | 'V' | '<' | '>' => {
-        stack.push(stride_by_steps(top, way_of(key)).0) catch _ {}
-      }
       else => {
-        stack.push(after(top, "{key}")) catch _ {}  // A refused move isn't a move.
-      }
+        next = if step_of(key) is :stride(way) {
+          stride_by_steps(top, way).0
+        } else {
+          after(top, "{key}")
+        }
+
+        stack.push(next)
+      } catch _ {}  // A refused move isn't a move.
     }
 
     _ = player.press("{key}")
@@ -201,7 +199,7 @@ test "the heading counts the feed that's left and the noises made" {
 
 test "a win over par says so, and earns no star" {
   var player = Player(0)
-  _ = player.press("p{solutions[0]}")
+  _ = player.press("p{first_win}")
   expect player.wait(30).contains("That took 4 noises, and par is 3.")
   expect player.press("\x1b").lines().any(line => line.trim_end().ends_with("won with 4 noises"))
 }
@@ -388,7 +386,7 @@ test "Enter doesn't leave a yard that isn't won" { expect screen_after("\r") == 
 
 test "a win counts even if the player leaves during its last rush" {
   var player = Player(0)
-  _ = player.press("RRgfRRgRRRRRRRRg")
+  _ = player.press(first_win)
   _ = player.wait(each(0, 2))
   expect player.state.app.game().yard().is_in_motion()
   expect player.press("\x1b").lines().any(line => {
@@ -447,8 +445,8 @@ test "the menu says that a yard is in play if it isn't won, and differs from its
     (0, "Ru", "par 3"),
     (0, "Rr", "par 3"),
     (0, "RL", "par 3"),
-    (0, "RRgfRRgRRRRRRRRg", "par 3   won with 3 noises ★"),
-    (0, "RRgfRRgRRRRRRRRgu", "par 3   won with 3 noises ★, in play"),
+    (0, first_win, "par 3   won with 3 noises ★"),
+    (0, "{first_win}u", "par 3   won with 3 noises ★, in play"),
   )
   var player = Player(level)
   expect menu_record(player.press("{keys}\x1b"), level) == expected
@@ -509,7 +507,7 @@ test "a replay goes to and fro between its ends, and changes nothing that's kept
     keys = ["R", "L", "RRRRRRRRR", "LLLL", "UDgwpfsurv"][choice % 5]
     played = (played + keys.count("R") - keys.count("L")).clamp(0, 16)
     _ = player.press(keys)
-    expect player.state.game().at_rest.value == after(levels[0].start(), solutions[0][..played])
+    expect player.state.game().at_rest.value == after(levels[0].start(), first_win[..played])
     expect player.state.app == kept
   }
 }
@@ -531,7 +529,7 @@ test "a replay lists the keys that work in it" {
 
 test "Esc, or Enter at the win, goes back to the replayed yard's row of the menu" {
   var player = Player(0)
-  _ = player.press("{solutions[0]}\r\x1b")
+  _ = player.press("{first_win}\r\x1b")
   listed = player.press("U")
   expect player.press("v").contains("Replay 1: First Day")
   expect player.press(each("RR\x1b", "RRRRRRRRRRRRRRRR\r")) == listed
@@ -629,9 +627,9 @@ test "a stride skips a charge, and then counts as any move does" {
 
 test "a win with strides is kept and replayed as single steps" {
   var player = Player(0)
-  _ = player.press("RRgfRRg>>>g")
+  _ = player.press(first_win_by_strides)
   expect player.wait(30).contains("Everybody's home")
-  expect save_format.format(player.state.app.progress).ends_with("best 1 RRgfRRgRRRRRRRRg\n")
+  expect save_format.format(player.state.app.progress).ends_with("best 1 {first_win}\n")
   _ = player.press("\x1b")
   _ = player.press("v")
   for _ in 0..16 {

@@ -7,6 +7,8 @@ import settings
 import tasks
 import extra/tui
 
+const first_win = "RRgfRRgRRRRRRRRg"
+
 // `screen` is a terminal emulator.
 type Run { child: exec.Child, screen: tui.Pane }
 
@@ -64,9 +66,9 @@ fn expect_file(expected: Str) {
 fn win_the_first_yard() {
   var run = Run()
   run.press("\r", "Yard 1")
-  run.press("RRgfRRgRRRRRRRRg", "Everybody's home")
+  run.press(first_win, "Everybody's home")
   run.quit()
-  expect_file("dinner-gong 1\nlast 1\nbest 1 RRgfRRgRRRRRRRRg\n")
+  expect_file("dinner-gong 1\nlast 1\nbest 1 {first_win}\n")
 }
 
 // Each of the ten yards has 10,000 steps.
@@ -86,7 +88,7 @@ fn win_after_many_strides() {
   var run = Run()
   run.press("\rRRgfRRg>>>g", "Everybody's home")
   run.quit()
-  expect_file("dinner-gong 1\nlast 1\nbest 1 {"UUUDDD".repeat(5000)}RRgfRRgRRRRRRRRg\n")
+  expect_file("dinner-gong 1\nlast 1\nbest 1 {"UUUDDD".repeat(5000)}{first_win}\n")
 }
 
 fn main() {
