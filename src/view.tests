@@ -1,4 +1,3 @@
-// A Session runs the view with no terminal.
 import extra/tui { Mods }
 import ./animal { Kind }
 import ./art
@@ -10,25 +9,32 @@ import ./levels { levels }
 import ./save_format
 import ./yard { Yard }
 
-type Player { state: Screen, session: ui.Session }
+// Plays the game by its keys, with no terminal. The tests of other modules use this too.
+pub type Player { pub state: Screen, pub session: ui.Session }
 
-fn Player.new(level: LevelIndex = 1, size: (Int, Int) = (80, 24)) -> Player {
-  var state = Screen(Progress())
-  state.enter(level)
-  Player { state, session: ui.Session.new(size) }
+pub fn Player.new(level: LevelIndex = 1, size: (Int, Int) = (80, 24)) -> Player {
+  var player = Player { state: Screen(Progress()), session: ui.Session.new(size) }
+  player.enter(level)
+  player
 }
 
-fn Player.screen(edit self) -> Text {
-  @session.render((edit provider) => with ui.View = edit provider { show(edit @state) }).text()
+// Wins a yard, and opens the replay of that win.
+pub fn Player.replaying(level: LevelIndex, size: (Int, Int) = (80, 24)) -> Player {
+  var player = Player(level, size)
+  _ = player.press("{solutions[level]}\x1b")
+  _ = player.press("v")
+  player
 }
+
+pub fn Player.enter(edit self, level: LevelIndex) { @state.enter(level) }
 
 // Types these keys, as `typed` spells them, and returns the screen.
-fn Player.press(edit self, keys: Str) -> Text {
+pub fn Player.press(edit self, keys: Str) -> Text {
   @session.send_keys(typed(keys))
   @screen()
 }
 
-fn Player.wait(edit self, beats: Int) -> Text {
+pub fn Player.wait(edit self, beats: Int) -> Text {
   for _ in 0..beats {
     @session.advance(beat_time)
     _ = @screen()
@@ -37,7 +43,53 @@ fn Player.wait(edit self, beats: Int) -> Text {
   @screen()
 }
 
-fn screen_after(keys: Str) -> Text {
+pub fn Player.screen(edit self) -> Text {
+  @session.render((edit provider) => with ui.View = edit provider { show(edit @state) }).text()
+}
+
+// Returns the game that's being played or replayed.
+pub fn Player.game(self) -> read Game { @state.game() }
+
+pub fn Player.yard(self) -> read Yard { @game().yard() }
+
+pub fn Player.news(self) -> Text { latest_news(@game()) }
+
+// Returns how far the cook is to the right of her start, and below it.
+pub fn Player.walked(self) -> (Int, Int) {
+  (now, start) = (@yard().cook, @game().level().start().cook)
+  (now.x - start.x, now.y - start.y)
+}
+
+pub fn Player.selected_on_menu(self) -> LevelIndex? {
+  if @state.page is :menu(selected) { selected } else { none }
+}
+
+// Returns the ledger's row for the bull, if it's just below the last animal's.
+pub fn Player.bull_row(edit self) -> Text? {
+  screen = @screen()
+  lines = screen.lines()
+  heading = try lines.find_where(line => line.contains("Trust      gong"))
+  line = try lines.get(heading + @yard().animals.size + 1)
+  marks = try line.cut_text("Bull").1
+  "Bull{marks.cut_text("…").0.trim_end()}"  // An ellipsis says that rows below it were cut off.
+}
+
+pub fn Player.expect_every_trust(edit self) {
+  screen = @screen()
+  for index, animal in @yard().animals {
+    trusts = Sound.all.map(sound => Int(animal.mind.trust(sound)))
+    expect shown_trusts(screen, animal.kind, index) == trusts
+  }
+}
+
+// Reads an animal's three numbers off the screen.
+pub fn shown_trusts(screen: Str, kind: Kind, index: Size) -> List<Int> {
+  (_, some(rest)) = screen.cut_text("{art.tag(kind, index)} {kind.name}") else return []
+  rest.cut('\n').0.char_list().filter_map(symbol => symbol.to_digit(10).map(digit => Int(digit)))
+}
+
+// Returns the screen after these keys in yard 2.
+pub fn screen_after(keys: Str) -> Text {
   var player = Player()
   player.press(keys)
 }
@@ -55,7 +107,7 @@ test "each noise's key sounds that noise, as the screen says" {
   )
   var player = Player()
   screen = player.press(key)
-  expect player.state.app.game().yard().animals[0].mind.heard == sound
+  expect player.yard().animals[0].mind.heard == sound
   expect screen.contains(noise) and screen.contains("{key} {sound.name}")
 }
 
@@ -92,7 +144,7 @@ test "keys do what they would to a plain stack of yards" (level: LevelIndex, cho
     }
 
     _ = player.press("{key}")
-    var settled = copy player.state.app.game().yard()
+    var settled = copy player.yard()
     settled.settle()
     expect settled == stack[stack.size - 1]
   }
@@ -105,14 +157,14 @@ test "a yard that's left and come back to plays and undoes like one that never w
   var stayer = Player(level), wanderer = Player(level)
   keys = "UDLR^V<>gwpfsuuur".char_list()
   for (choice, is_new_run) in turns.first_items(15) {
-    if stayer.state.game().is_won() { return }
-    wanderer.state.enter((level + 1) % levels.size)
+    if stayer.game().is_won() { return }
+    wanderer.enter((level + 1) % levels.size)
     _ = wanderer.press("g\x1b")
     if is_new_run {
       wanderer.state = Screen(save_format.parse(save_format.format(wanderer.state.app.progress)))
     }
 
-    wanderer.state.enter(level)
+    wanderer.enter(level)
     key = "{keys[choice % keys.size]}"
     expect wanderer.press(key) == stayer.press(key)
   }
@@ -129,11 +181,11 @@ test "the ledger follows an animal's training" {
 test "a rush is shown a step at a time" {
   var player = Player()
   _ = player.press("UUUw")
-  expect player.state.app.game().yard().animals[1].at.y == 5
+  expect player.yard().animals[1].at.y == 5
   _ = player.wait(1)
-  expect player.state.app.game().yard().animals[1].at.y == 4
+  expect player.yard().animals[1].at.y == 4
   _ = player.wait(9)
-  expect not player.state.app.game().yard().is_in_motion()
+  expect not player.yard().is_in_motion()
 }
 
 test "typing ahead of a rush gives the same yard as waiting for it" {
@@ -146,7 +198,7 @@ test "typing ahead of a rush gives the same yard as waiting for it" {
 test "a key that only changes what's shown lets a rush run on" {
   var player = Player()
   _ = player.press("UUUw{each("e", "h", "?")}")
-  expect player.state.app.game().yard().is_in_motion()
+  expect player.yard().is_in_motion()
 }
 
 test "the news tells of lessons, losses and wins" {
@@ -181,14 +233,14 @@ test "the news of a scoop names each animal that was expecting food" {
   )
   var player = Player(level)
   screen = player.press(keys)
-  expect latest_news(player.state.app.game()) == sentences.join(" ")
+  expect player.news() == sentences.join(" ")
   expect unwrapped(screen).contains(sentences.join(" "))
 }
 
 test "a step after a noise that nobody trusts is no news" {
   var player = Player(0)
   _ = player.press("gR")
-  expect latest_news(player.state.app.game()) == ""
+  expect player.news() == ""
 }
 
 test "the heading counts the feed that's left and the noises made" {
@@ -234,25 +286,11 @@ test "the rules give every number" {
 test "nothing is cut off in the smallest terminal for each scale" {
   var player = Player(each(0..levels.size), each((80, 24), (110, 33)))
   expect not player.press(each("", "h", "?e")).contains("…")
-  for key in solutions[player.state.app.game().level_index].chars {
+  for key in solutions[player.game().level_index].chars {
     expect not player.press("{key}").contains("…")
   }
 
   expect not player.wait(30).contains("…")
-}
-
-// Reads an animal's three numbers off the screen.
-fn shown_trusts(screen: Str, kind: Kind, index: Size) -> List<Int> {
-  (_, some(rest)) = screen.cut_text("{art.tag(kind, index)} {kind.name}") else return []
-  rest.cut('\n').0.char_list().filter_map(symbol => symbol.to_digit(10).map(digit => Int(digit)))
-}
-
-fn expect_every_trust(edit player: Player) {
-  screen = player.screen()
-  for index, animal in player.state.app.game().yard().animals {
-    trusts = Sound.all.map(sound => Int(animal.mind.trust(sound)))
-    expect shown_trusts(screen, animal.kind, index) == trusts
-  }
 }
 
 test "every trust is on the screen, whatever is pressed" (
@@ -269,17 +307,14 @@ test "every trust is on the screen, whatever is pressed" (
   var player = Player(level, size)
   keys = "UDLR^V<>gwpfsureh?".char_list()
   for choice in choices.first_items(25) {
-    screen = player.press("{keys[choice % keys.size]}")
-    for index, animal in player.state.app.game().yard().animals {
-      trusts = Sound.all.map(sound => Int(animal.mind.trust(sound)))
-      expect shown_trusts(screen, animal.kind, index) == trusts
-    }
+    _ = player.press("{keys[choice % keys.size]}")
+    player.expect_every_trust()
   }
 }
 
 test "the ledger of every yard fits in 33 by 8" {
   var player = Player(each(0..levels.size), (33, 8))
-  expect_every_trust(edit player)
+  player.expect_every_trust()
 }
 
 test "the notice about a small terminal doesn't take an animal's row" {
@@ -291,17 +326,7 @@ test "every trust is shown in any terminal with room for the heading and a row f
   level = each(0, 2, 4, 9)  // one yard for each number of animals
   animals = levels[level].start().animals
   var player = Player(level, (each(28, 33, 38, 79, 80, 110), each(animals.size + 1..=34)))
-  expect_every_trust(edit player)
-}
-
-// Returns the ledger's row for the bull, if it's just below the last animal's.
-fn Player.bull_row(edit self) -> Text? {
-  screen = @screen()
-  lines = screen.lines()
-  heading = try lines.find_where(line => line.contains("Trust      gong"))
-  line = try lines.get(heading + @state.app.game().yard().animals.size + 1)
-  marks = try line.cut_text("Bull").1
-  "Bull{marks.cut_text("…").0.trim_end()}"  // An ellipsis says that rows below it were cut off.
+  player.expect_every_trust()
 }
 
 test "the bull's row marks the noises that would reach him" {
@@ -329,7 +354,7 @@ test "the bull's row is shown in any terminal with room for it, and never takes 
   var player = Player(level, (each(28, 33, 79, 80, 110), rows))
   expect player.bull_row() == if rows > animals.size + 1 { some("Bull      ♪") } else { none }
 
-  expect_every_trust(edit player)
+  player.expect_every_trust()
 }
 
 const bull_rule = "He charges when he hears a noise, or your move leaves you in his lane."
@@ -342,7 +367,7 @@ test "the fullest screen has the yard, the ledger, the news, the rules and the k
   screen = player.press("UUgf?")
   fence = if scale is :small { "###" } else { "═╪═╪═" }
   expect screen.count(fence.repeat(grid.width)) == 2 * scale.rows
-  expect_every_trust(edit player)
+  player.expect_every_trust()
   expect player.bull_row() == "Bull" and not screen.contains("…")
   for wanted in [
     "[n] will follow ? expects food",
@@ -365,14 +390,14 @@ test "the fullest screen has the yard, the ledger, the news, the rules and the k
 test "all four sentences of a scoop's news fit between the fullest ledger and the rules" {
   var player = Player(9, each((80, 24), (110, 33)))
   screen = unwrapped(player.press("wfUwfUUwfDDDLwf?"))
-  told = latest_news(player.state.app.game())
+  told = player.news()
   expect told.count(".") == 4 and screen.contains(told) and not screen.contains("…")
 }
 
 test "the fullest ledger keeps every trust at 28 by 7" {
   var player = Player(9, (28, 7))
   _ = player.press("UUgf?")
-  expect_every_trust(edit player)
+  player.expect_every_trust()
 }
 
 test "the menu lists every yard, and Enter starts the chosen one" {
@@ -388,7 +413,7 @@ test "a win counts even if the player leaves during its last rush" {
   var player = Player(0)
   _ = player.press(first_win)
   _ = player.wait(each(0, 2))
-  expect player.state.app.game().yard().is_in_motion()
+  expect player.yard().is_in_motion()
   expect player.press("\x1b").lines().any(line => {
     line.contains("First Day") and line.trim_end().ends_with("won with 3 noises ★")
   })
@@ -398,7 +423,7 @@ test "a win counts even if the player leaves during its last rush" {
 fn expect_no_ending(won: [LevelIndex]) {
   var player = Player(0)
   for level in won {
-    player.state.enter(level)
+    player.enter(level)
     _ = player.press(solutions[level])
   }
 
@@ -457,7 +482,7 @@ test "a yard that's left in mid-rush is at rest on coming back, with no news" {
   expect player.press("UUUw").contains("Fweeet!")
   _ = player.press("\x1b")
   expect not player.press("\r").contains("Fweeet!")
-  expect player.state.app.game().yard() == after(levels[1].start(), "UUUw")
+  expect player.yard() == after(levels[1].start(), "UUUw")
 }
 
 test "a lost yard is still lost after a visit to another" {
@@ -466,14 +491,6 @@ test "a lost yard is still lost after a visit to another" {
   _ = player.press("U\rU\x1b")
   expect player.press("D\r").contains("supper is ruined")
   expect not player.press("u").contains("supper is ruined")
-}
-
-// Wins a yard, and opens the replay of that win.
-fn Player.replaying(level: LevelIndex, size: (Int, Int) = (80, 24)) -> Player {
-  var player = Player(level, size)
-  _ = player.press("{solutions[level]}\x1b")
-  _ = player.press("v")
-  player
 }
 
 test "v does nothing on a yard that hasn't been won" {
@@ -507,7 +524,7 @@ test "a replay goes to and fro between its ends, and changes nothing that's kept
     keys = ["R", "L", "RRRRRRRRR", "LLLL", "UDgwpfsurv"][choice % 5]
     played = (played + keys.count("R") - keys.count("L")).clamp(0, 16)
     _ = player.press(keys)
-    expect player.state.game().at_rest.value == after(levels[0].start(), first_win[..played])
+    expect player.game().at_rest.value == after(levels[0].start(), first_win[..played])
     expect player.state.app == kept
   }
 }
@@ -515,7 +532,7 @@ test "a replay goes to and fro between its ends, and changes nothing that's kept
 test "other keys change nothing in a replay, even in mid-rush" {
   var player = Player.replaying(0)
   before = player.press("RRRRRRR")
-  expect player.press("UDgwpfsurv\r") == before and player.state.game().yard().is_in_motion()
+  expect player.press("UDgwpfsurv\r") == before and player.yard().is_in_motion()
 }
 
 test "a replay lists the keys that work in it" {
@@ -533,7 +550,7 @@ test "Esc, or Enter at the win, goes back to the replayed yard's row of the menu
   listed = player.press("U")
   expect player.press("v").contains("Replay 1: First Day")
   expect player.press(each("RR\x1b", "RRRRRRRRRRRRRRRR\r")) == listed
-  expect player.state.page == :menu(0) and player.state.app.progress.last == 1
+  expect player.selected_on_menu() == 0 and player.state.app.progress.last == 1
 }
 
 test "a small terminal shows the replay's ledger" {
@@ -554,19 +571,11 @@ test "every screen shows that a save has failed, and hides nothing for it" {
   expect unwrapped(player.screen().replace("Not saved", "")) == unwrapped(before)
 }
 
-// Returns how far the cook is to the right of her start, and below it.
-fn Player.walked(self) -> (Int, Int) {
-  (now, start) = (@state.game().yard().cook, @state.game().level().start().cook)
-  (now.x - start.x, now.y - start.y)
-}
-
-fn Player.news(self) -> Text { latest_news(@state.game()) }
-
 test "strides cross the first yard, and u takes back the last one that wasn't refused" {
   var player = Player(0)
   _ = player.press(">")
   expect player.walked() == (3, 0)
-  expect player.state.game().yard().cook == player.state.game().yard().animals[1].at
+  expect player.yard().cook == player.yard().animals[1].at
   _ = player.press(">>>")
   expect player.walked() == (12, 0) and player.news() == ""
   expect player.press(">").contains("You can't walk there.") and player.walked() == (12, 0)
@@ -587,9 +596,9 @@ test "a stride stops at a fence with no complaint, and is undone apart from the 
 test "a stride skips a rush, and its news is that of its first step" {
   var player = Player(0)
   _ = player.press("RRgfRRg")
-  expect player.state.game().yard().is_in_motion()
+  expect player.yard().is_in_motion()
   screen = player.press(">")
-  expect player.walked() == (7, 0) and not player.state.game().yard().is_in_motion()
+  expect player.walked() == (7, 0) and not player.yard().is_in_motion()
   expect screen.contains("Gt1 goat  ♪[2]  ") and screen.contains("Gt2 goat  ♪[2]  ")
   expect player.news() == "No food: less trust in the gong from Gt1 and Gt2."
   expect screen.contains(player.news())
@@ -610,9 +619,9 @@ test "one stride stops short of the bull's lane, and the next ends in it" {
   var player = Player(7)
   _ = player.press(">")
   at_edge = player.wait(10)
-  expect player.walked() == (2, 0) and player.state.game().yard().bull == levels[7].start().bull
+  expect player.walked() == (2, 0) and player.yard().bull == levels[7].start().bull
   _ = player.press(">")
-  expect player.walked() == (3, 0) and player.state.game().yard().phase == :charging
+  expect player.walked() == (3, 0) and player.yard().phase == :charging
   expect player.wait(10).contains("The bull tosses you") and player.walked() == (3, 0)
   expect player.press("u") == at_edge and player.walked() == (2, 0)
 }
@@ -621,7 +630,7 @@ test "a stride skips a charge, and then counts as any move does" {
   (level, keys, expected): (LevelIndex, Str, Str) = each((7, "UUUUp", "DDD"), (7, "RRR", "D"))
   var strider = Player(level), walker = Player(level)
   _ = (strider.press(keys), walker.press(keys))
-  expect strider.state.game().yard().is_in_motion()
+  expect strider.yard().is_in_motion()
   expect strider.press("V") == walker.press(expected)
 }
 
@@ -633,13 +642,13 @@ test "a win with strides is kept and replayed as single steps" {
   _ = player.press("\x1b")
   _ = player.press("v")
   for _ in 0..16 {
-    expect not player.state.game().is_won()
+    expect not player.game().is_won()
     before = player.screen()
     expect player.press("^V<>>") == before
     _ = player.press("R")
   }
 
-  expect player.state.game().is_won()
+  expect player.game().is_won()
 }
 
 test "Shift with an arrow does nothing on the menu" {
@@ -661,7 +670,7 @@ test "a yard lists every key, with room for the longest earshot and a failed sav
 test "Space, Tab, v and x skip a rush, and are no move" {
   var player = Player(0), watcher = Player(0)
   _ = (player.press("RRgfRRg"), watcher.press("RRgfRRg"))
-  expect player.state.game().yard().is_in_motion()
+  expect player.yard().is_in_motion()
   expect player.press(each(" ", "\t", "v", "x")) == watcher.wait(30)
   expect player.press("f").count("goat  ♪[6]") == 2
   expect save_format.format(player.state.app.progress).ends_with("play 1 RRgfRRgf\n")
