@@ -1,8 +1,11 @@
 import ./animal { Kind }
+import ./art { Scale }
 import ./ground { Tile }
 import ./helpers { after }
+import ./levels { LevelIndex, levels }
 import ./mind { Mind, Trust }
 import ./plan { Plan }
+import ./view { Player, screen_after, shown_trusts }
 import ./widgets { render }
 
 // Returns the rows between the heading and the key.
@@ -127,4 +130,82 @@ test "a note in the bull's row foretells just the noises that he charges at" {
   })
 
   expect rows_of(yard)[1..] == ["Bull      {cells.join("")}".trim_end()]
+}
+
+// The ledger on the whole screen, as the game is played.
+
+test "the ledger follows an animal's training" {
+  expect screen_after("").contains("Pg1 pig   ♪ 0   ♪[2]  ♪ 0   *")
+  expect screen_after("g").contains("Pg1 pig   ♪ 0 ? ♪[2]  ♪ 0   *")
+  expect screen_after("gf").contains("Pg1 pig   ♪[3]  ♪ 2   ♪ 0   *")
+}
+
+test "every trust is on the screen, whatever is pressed" (
+  level: LevelIndex,
+  choices: List<u8>,
+  scale: Scale?,
+) {
+  size = match scale {
+    none => (40, 12)
+    some(:small) => (80, 24)
+    some(:large) => (110, 33)
+  }
+
+  var player = Player(level, size)
+  keys = "UDLR^V<>gwpfsureh?".char_list()
+  for choice in choices.first_items(25) {
+    _ = player.press("{keys[choice % keys.size]}")
+    player.expect_every_trust()
+  }
+}
+
+test "the ledger of every yard fits in 33 by 8" {
+  var player = Player(each(0..levels.size), (33, 8))
+  player.expect_every_trust()
+}
+
+test "the notice about a small terminal doesn't take an animal's row" {
+  var player = Player(9, (40, 7))
+  expect shown_trusts(player.screen(), :pig, 5) == [3, 0, 0]
+}
+
+test "every trust is shown in any terminal with room for the heading and a row for each animal" {
+  level = each(0, 2, 4, 9)  // one yard for each number of animals
+  animals = levels[level].start().animals
+  var player = Player(level, (each(28, 33, 38, 79, 80, 110), each(animals.size + 1..=34)))
+  player.expect_every_trust()
+}
+
+test "the fullest ledger keeps every trust at 28 by 7" {
+  var player = Player(9, (28, 7))
+  _ = player.press("UUgf?")
+  player.expect_every_trust()
+}
+
+test "the bull's row marks the noises that would reach him" {
+  (level, keys, expected) = each(
+    (8, "", "Bull      ♪"),
+    (8, "L", "Bull      ♪"),
+    (8, "UR", "Bull      ♪"),
+    (8, "LD", "Bull"),
+    (8, "URR", "Bull      ♪     ♪"),
+    (8, "URRUU", "Bull      ♪     ♪     ♪"),
+    (7, "UUUU", "Bull      ♪     ♪     ♪"),
+    (7, "UUUUp", "Bull      ♪"),
+    (7, "UUUUpu", "Bull      ♪     ♪     ♪"),
+  )
+  var player = Player(level)
+  _ = player.press(keys)
+  _ = player.wait(30)
+  expect player.bull_row() == expected
+}
+
+test "the bull's row is shown in any terminal with room for it, and never takes an animal's" {
+  level = each(7, 8, 9)
+  animals = levels[level].start().animals
+  rows = each(animals.size + 1..=34)
+  var player = Player(level, (each(28, 33, 79, 80, 110), rows))
+  expect player.bull_row() == if rows > animals.size + 1 { some("Bull      ♪") } else { none }
+
+  player.expect_every_trust()
 }

@@ -1,6 +1,8 @@
-import ./helpers { after, move_for }
+import ./helpers { after, first_win, move_for, solutions, unwrapped }
+import ./levels { LevelIndex }
 import ./mind { Mind, Trust }
 import ./plan { Plan }
+import ./view { Player, screen_after }
 
 // Returns the news of the `final` move, for three goats who trust the gong a little.
 fn news_of(map: Str, earlier: Str, final: Char) -> Text {
@@ -96,4 +98,65 @@ test "the news of a scoop goes from those who gained to those it didn't reach" {
       "No food: less trust in the gong from Gt2.",
       "The feed didn't reach Gt1.",
     ].join(" ")
+}
+
+// The news on the whole screen, as the game is played.
+
+test "a refused move says why" { expect screen_after("s").contains("no open gate") }
+
+test "the news tells of lessons, losses and wins" {
+  expect screen_after("gf").contains("More trust in the gong from Pg1 and Pg2")
+  expect screen_after("gfUUURRRRRDDDgR").contains("supper is ruined")
+  var player = Player()
+  _ = player.press(solutions[1])
+  expect player.wait(30).contains("That took 4 noises, which is par.")
+}
+
+test "the news of a scoop names each animal that was expecting food" {
+  (level, keys, sentences): (LevelIndex, Str, List<Text>) = each(
+    (0, "gf", ["The feed didn't reach Gt1 and Gt2."]),
+    (0, "Rgf", ["Food! More trust in the gong from Gt2.", "The feed didn't reach Gt1."]),
+    (
+      9,
+      "UUwfwfwf",
+      [
+        "Food, but trust in the whistle is already 9 for Gt1 and Gt2.",
+        "The feed didn't reach Gs3.",
+      ],
+    ),
+    (
+      9,
+      "UUgf",
+      [
+        "Food! More trust in the gong from Gt1 and Gt2.",
+        "No food: less trust in the gong from Pg5.",
+        "The feed didn't reach Gs3 and Gs4.",
+      ],
+    ),
+  )
+  var player = Player(level)
+  screen = player.press(keys)
+  expect player.news() == sentences.join(" ")
+  expect unwrapped(screen).contains(sentences.join(" "))
+}
+
+test "a step after a noise that nobody trusts is no news" {
+  var player = Player(0)
+  _ = player.press("gR")
+  expect player.news() == ""
+}
+
+test "a win over par says so, and earns no star" {
+  var player = Player(0)
+  _ = player.press("p{first_win}")
+  expect player.wait(30).contains("That took 4 noises, and par is 3.")
+  expect player.press("\x1b").lines().any(line => line.trim_end().ends_with("won with 4 noises"))
+}
+
+test "a loss to the bull says whom he caught, and Enter doesn't go on from it" {
+  (level, keys, expected) = each((7, "RRR", "The bull tosses you"), (7, "RRg", "chases it off"))
+  var player = Player(level)
+  _ = player.press(keys)
+  ending = player.wait(40)
+  expect ending.contains(expected) and player.press("\r") == ending
 }

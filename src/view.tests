@@ -170,14 +170,6 @@ test "a yard that's left and come back to plays and undoes like one that never w
   }
 }
 
-test "a refused move says why" { expect screen_after("s").contains("no open gate") }
-
-test "the ledger follows an animal's training" {
-  expect screen_after("").contains("Pg1 pig   ♪ 0   ♪[2]  ♪ 0   *")
-  expect screen_after("g").contains("Pg1 pig   ♪ 0 ? ♪[2]  ♪ 0   *")
-  expect screen_after("gf").contains("Pg1 pig   ♪[3]  ♪ 2   ♪ 0   *")
-}
-
 test "a rush is shown a step at a time" {
   var player = Player()
   _ = player.press("UUUw")
@@ -201,67 +193,10 @@ test "a key that only changes what's shown lets a rush run on" {
   expect player.yard().is_in_motion()
 }
 
-test "the news tells of lessons, losses and wins" {
-  expect screen_after("gf").contains("More trust in the gong from Pg1 and Pg2")
-  expect screen_after("gfUUURRRRRDDDgR").contains("supper is ruined")
-  var player = Player()
-  _ = player.press(solutions[1])
-  expect player.wait(30).contains("That took 4 noises, which is par.")
-}
-
-test "the news of a scoop names each animal that was expecting food" {
-  (level, keys, sentences): (LevelIndex, Str, List<Text>) = each(
-    (0, "gf", ["The feed didn't reach Gt1 and Gt2."]),
-    (0, "Rgf", ["Food! More trust in the gong from Gt2.", "The feed didn't reach Gt1."]),
-    (
-      9,
-      "UUwfwfwf",
-      [
-        "Food, but trust in the whistle is already 9 for Gt1 and Gt2.",
-        "The feed didn't reach Gs3.",
-      ],
-    ),
-    (
-      9,
-      "UUgf",
-      [
-        "Food! More trust in the gong from Gt1 and Gt2.",
-        "No food: less trust in the gong from Pg5.",
-        "The feed didn't reach Gs3 and Gs4.",
-      ],
-    ),
-  )
-  var player = Player(level)
-  screen = player.press(keys)
-  expect player.news() == sentences.join(" ")
-  expect unwrapped(screen).contains(sentences.join(" "))
-}
-
-test "a step after a noise that nobody trusts is no news" {
-  var player = Player(0)
-  _ = player.press("gR")
-  expect player.news() == ""
-}
-
 test "the heading counts the feed that's left and the noises made" {
   var player = Player(9)
   expect player.screen().contains("Feed ●●●●   Noises 0 (par 9)")
   expect player.press("Lwf").contains("Feed ●●●○   Noises 1 (par 9)")
-}
-
-test "a win over par says so, and earns no star" {
-  var player = Player(0)
-  _ = player.press("p{first_win}")
-  expect player.wait(30).contains("That took 4 noises, and par is 3.")
-  expect player.press("\x1b").lines().any(line => line.trim_end().ends_with("won with 4 noises"))
-}
-
-test "a loss to the bull says whom he caught, and Enter doesn't go on from it" {
-  (level, keys, expected) = each((7, "RRR", "The bull tosses you"), (7, "RRg", "chases it off"))
-  var player = Player(level)
-  _ = player.press(keys)
-  ending = player.wait(40)
-  expect ending.contains(expected) and player.press("\r") == ending
 }
 
 test "e shows each noise's earshot in turn" {
@@ -291,70 +226,6 @@ test "nothing is cut off in the smallest terminal for each scale" {
   }
 
   expect not player.wait(30).contains("…")
-}
-
-test "every trust is on the screen, whatever is pressed" (
-  level: LevelIndex,
-  choices: List<u8>,
-  scale: Scale?,
-) {
-  size = match scale {
-    none => (40, 12)
-    some(:small) => (80, 24)
-    some(:large) => (110, 33)
-  }
-
-  var player = Player(level, size)
-  keys = "UDLR^V<>gwpfsureh?".char_list()
-  for choice in choices.first_items(25) {
-    _ = player.press("{keys[choice % keys.size]}")
-    player.expect_every_trust()
-  }
-}
-
-test "the ledger of every yard fits in 33 by 8" {
-  var player = Player(each(0..levels.size), (33, 8))
-  player.expect_every_trust()
-}
-
-test "the notice about a small terminal doesn't take an animal's row" {
-  var player = Player(9, (40, 7))
-  expect shown_trusts(player.screen(), :pig, 5) == [3, 0, 0]
-}
-
-test "every trust is shown in any terminal with room for the heading and a row for each animal" {
-  level = each(0, 2, 4, 9)  // one yard for each number of animals
-  animals = levels[level].start().animals
-  var player = Player(level, (each(28, 33, 38, 79, 80, 110), each(animals.size + 1..=34)))
-  player.expect_every_trust()
-}
-
-test "the bull's row marks the noises that would reach him" {
-  (level, keys, expected) = each(
-    (8, "", "Bull      ♪"),
-    (8, "L", "Bull      ♪"),
-    (8, "UR", "Bull      ♪"),
-    (8, "LD", "Bull"),
-    (8, "URR", "Bull      ♪     ♪"),
-    (8, "URRUU", "Bull      ♪     ♪     ♪"),
-    (7, "UUUU", "Bull      ♪     ♪     ♪"),
-    (7, "UUUUp", "Bull      ♪"),
-    (7, "UUUUpu", "Bull      ♪     ♪     ♪"),
-  )
-  var player = Player(level)
-  _ = player.press(keys)
-  _ = player.wait(30)
-  expect player.bull_row() == expected
-}
-
-test "the bull's row is shown in any terminal with room for it, and never takes an animal's" {
-  level = each(7, 8, 9)
-  animals = levels[level].start().animals
-  rows = each(animals.size + 1..=34)
-  var player = Player(level, (each(28, 33, 79, 80, 110), rows))
-  expect player.bull_row() == if rows > animals.size + 1 { some("Bull      ♪") } else { none }
-
-  player.expect_every_trust()
 }
 
 const bull_rule = "He charges when he hears a noise, or your move leaves you in his lane."
@@ -392,12 +263,6 @@ test "all four sentences of a scoop's news fit between the fullest ledger and th
   screen = unwrapped(player.press("wfUwfUUwfDDDLwf?"))
   told = player.news()
   expect told.count(".") == 4 and screen.contains(told) and not screen.contains("…")
-}
-
-test "the fullest ledger keeps every trust at 28 by 7" {
-  var player = Player(9, (28, 7))
-  _ = player.press("UUgf?")
-  player.expect_every_trust()
 }
 
 test "the menu lists every yard, and Enter starts the chosen one" {
