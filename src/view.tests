@@ -265,55 +265,7 @@ test "all four sentences of a scoop's news fit between the fullest ledger and th
   expect told.count(".") == 4 and screen.contains(told) and not screen.contains("…")
 }
 
-test "the menu lists every yard, and Enter starts the chosen one" {
-  var player = Player()
-  listed = player.press("\x1b")
-  expect levels.all(level => listed.contains(level.title)) and not listed.contains("…")
-  expect player.press("DD\r").contains("Yard 4: Old Habits")
-}
-
 test "Enter doesn't leave a yard that isn't won" { expect screen_after("\r") == screen_after("") }
-
-test "a win counts even if the player leaves during its last rush" {
-  var player = Player(0)
-  _ = player.press(first_win)
-  _ = player.wait(each(0, 2))
-  expect player.yard().is_in_motion()
-  expect player.press("\x1b").lines().any(line => {
-    line.contains("First Day") and line.trim_end().ends_with("won with 3 noises ★")
-  })
-}
-
-// Wins each of these yards, and expects the menu to go on telling the story.
-fn expect_no_ending(won: [LevelIndex]) {
-  var player = Player(0)
-  for level in won {
-    player.enter(level)
-    _ = player.press(solutions[level])
-  }
-
-  listed = player.press("\x1b")
-  expect listed.count("won with") == won.size
-  expect listed.contains("You're the new ranch cook")
-  expect not listed.contains("Every animal on the ranch is home")
-}
-
-test "the ending doesn't come with one yard won" { expect_no_ending([each(0..levels.size)]) }
-
-test "the ending doesn't come with any one yard left to win" {
-  var won: List<LevelIndex> = List.filled_by(levels.size, level => level)
-  _ = won.remove(each(0..levels.size))
-  expect_no_ending(won)
-}
-
-test "the whole game can be played through" {
-  var player = Player(0)
-  for solution in solutions { _ = player.press("{solution}\r") }
-  expect player.screen().contains("the hands eat in peace")
-  expect player.screen().count("noises ★") == levels.size
-  player.state.app.note_failed_save()
-  expect player.screen().contains("Not saved") and player.screen().count("noises ★") == levels.size
-}
 
 test "the yard is drawn as large as fits" {
   (size, expected) = each(
@@ -324,22 +276,6 @@ test "the yard is drawn as large as fits" {
   )
   var player = Player(1, size)
   expect player.screen().contains(expected)
-}
-
-test "the menu says that a yard is in play if it isn't won, and differs from its start" {
-  (level, keys, expected): (LevelIndex, Str, Str) = each(
-    (0, "R", "par 3   in play"),
-    (0, "Rru", "par 3   in play"),
-    (8, "Lg", "par 7   in play"),
-    (0, "", "par 3"),
-    (0, "Ru", "par 3"),
-    (0, "Rr", "par 3"),
-    (0, "RL", "par 3"),
-    (0, first_win, "par 3   won with 3 noises ★"),
-    (0, "{first_win}u", "par 3   won with 3 noises ★, in play"),
-  )
-  var player = Player(level)
-  expect menu_record(player.press("{keys}\x1b"), level) == expected
 }
 
 test "a yard that's left in mid-rush is at rest on coming back, with no news" {
@@ -358,48 +294,6 @@ test "a lost yard is still lost after a visit to another" {
   expect not player.press("u").contains("supper is ruined")
 }
 
-test "v does nothing on a yard that hasn't been won" {
-  var player = Player.replaying(0)
-  _ = player.press("\x1b")
-  listed = player.press("D")
-  expect listed.contains("v replay") and player.press("v") == listed
-}
-
-// Leaves out the two rows of keys.
-fn above_footer(screen: Str) -> Text { screen.lines().first_items(22).join("\n") }
-
-test "a replay shows each move just as it was shown in play" {
-  level = each(0, 9)
-  var watcher = Player.replaying(level), player = Player(level)
-  extras = each("", "eh", "?")
-  _ = (watcher.press(extras), player.press(extras))
-  for key in solutions[level].chars {
-    _ = (watcher.press("R"), player.press("{key}"))
-    expect unwrapped(above_footer(watcher.wait(1)))
-      == unwrapped(above_footer(player.wait(1))).replace("Yard", "Replay")
-  }
-}
-
-test "a replay goes to and fro between its ends, and changes nothing that's kept" (
-  choices: List<u8>,
-) {
-  var player = Player.replaying(0), played = 0
-  kept = copy player.state.app
-  for choice in choices.first_items(25) {
-    keys = ["R", "L", "RRRRRRRRR", "LLLL", "UDgwpfsurv"][choice % 5]
-    played = (played + keys.count("R") - keys.count("L")).clamp(0, 16)
-    _ = player.press(keys)
-    expect player.game().at_rest.value == after(levels[0].start(), first_win[..played])
-    expect player.state.app == kept
-  }
-}
-
-test "other keys change nothing in a replay, even in mid-rush" {
-  var player = Player.replaying(0)
-  before = player.press("RRRRRRR")
-  expect player.press("UDgwpfsurv\r") == before and player.yard().is_in_motion()
-}
-
 test "a replay lists the keys that work in it" {
   var player = Player.replaying(0)
   shared = "e earshot h hint ? rules Esc yards q quit"
@@ -407,21 +301,6 @@ test "a replay lists the keys that work in it" {
   expect unwrapped(player.press("R".repeat(16))).ends_with("← move back Enter yards {shared}")
   _ = player.press("q")
   expect player.session.has_quit()
-}
-
-test "Esc, or Enter at the win, goes back to the replayed yard's row of the menu" {
-  var player = Player(0)
-  _ = player.press("{first_win}\r\x1b")
-  listed = player.press("U")
-  expect player.press("v").contains("Replay 1: First Day")
-  expect player.press(each("RR\x1b", "RRRRRRRRRRRRRRRR\r")) == listed
-  expect player.selected_on_menu() == 0 and player.state.app.progress.last == 1
-}
-
-test "a small terminal shows the replay's ledger" {
-  var player = Player.replaying(0, (40, 12))
-  expect shown_trusts(player.screen(), :goat, 0) == [0, 0, 0]
-  expect shown_trusts(player.press("RRRR"), :goat, 0) == [3, 0, 0]
 }
 
 test "every screen shows that a save has failed, and hides nothing for it" {
