@@ -1,42 +1,8 @@
-// These tests run the real main on a simulated machine, with a terminal of 80 by 24.
 import file_details
 import tasks
-import extra/tui
-import server/scenarios {
-  HostProcess, read_file, remove_file, set_disk_fault, start_command, wait, write_file,
-}
+import server/scenarios { read_file, remove_file, set_disk_fault, wait, write_file }
 import ./helpers { example_lines, file_of, first_win, first_win_by_strides, menu_record, typed }
-import ./main
-
-fn on_machine(variables: [Str] = [], story: fn()) {
-  scenarios.run(main.main, autostart: false, settings: variables, story)
-}
-
-fn launch(arguments: Str = "--save progress") -> HostProcess {
-  game = start_command(arguments, has_terminal: true)
-  wait(100ms)
-  game
-}
-
-fn screen(game: HostProcess) -> Text {
-  var pane = tui.Pane.new(80, 24, 0)
-  _ = pane.push(game.terminal_output().bytes)
-  pane.frame(0).text()
-}
-
-// Types the keys, and allows the second that a save may take.
-fn press(game: HostProcess, keys: Str) {
-  game.type_text(typed(keys))
-  wait(1s)
-}
-
-// Types the keys with q straight after them, and returns the exit code.
-fn quit_after(game: HostProcess, keys: Str, patience: Duration = 5s) -> Int? {
-  game.type_text(typed("{keys}q"))
-  game.wait_for_exit(patience)
-}
-
-fn expect_file(lines: Str) { expect read_file("progress") == file_of(lines) }
+import ./machine { Ending, end_by, expect_file, launch, on_machine, press, quit_after, screen }
 
 test "a game carries on in the next run, and can be undone to its start" with scenarios {
   on_machine(() => {
@@ -160,19 +126,13 @@ test "a change is saved within a second, however steadily keys keep coming" with
 }
 
 test "a move that's just been made is saved, however the game is ended" with scenarios {
-  ending = each("SIGTERM", "SIGHUP", "end of input")
+  ending = each(Ending.sigterm, Ending.sighup, Ending.end_of_input)
   on_machine(() => {
     game = launch()
     game.type_text(typed("\rRRgfRRg"))
     wait(20ms)
     expect read_file("progress") is none
-    match ending {
-      "SIGTERM" => game.signal(:term)
-      "SIGHUP" => game.signal(:hup)
-      else => game.close_input()
-    }
-
-    expect game.wait_for_exit(5s) is not none
+    expect end_by(game, ending) is not none
     expect_file("dinner-gong 1 / last 1 / play 1 RRgfRRg")
   })
 }
@@ -346,8 +306,7 @@ test "SIGTERM during a slow save loses nothing" with scenarios {
     set_disk_fault(:slow(300ms))
     game.type_text(typed(each("\rRRg", "\rRRgq")))
     wait(each(250ms, 550ms))
-    game.signal(:term)
-    expect game.wait_for_exit(5s) is not none
+    expect end_by(game, :sigterm) is not none
     expect_file("dinner-gong 1 / last 1 / play 1 RRg")
   })
 }
@@ -420,7 +379,7 @@ test "a game with no progress writes nothing" with scenarios {
 type Turn { choice: u8, wipe: Wipe? }
 
 // Returns what's in the file after these turns, and the exit code.
-fn outcome_of(name: Str, start: Str, turns: [Turn], ending: Str) -> (Text?, Int?) {
+fn outcome_of(name: Str, start: Str, turns: [Turn], ending: Ending) -> (Text?, Int?) {
   keys = ["\r", "R", "Dg", "u", "r", "\x1b", "v", "\r{first_win_by_strides}"]
   write_file(name, file_of(start))
   game = launch("--save {name}")
@@ -429,25 +388,17 @@ fn outcome_of(name: Str, start: Str, turns: [Turn], ending: Str) -> (Text?, Int?
     if turn.wipe is some(how) { wipe_file(how, name) }
   }
 
-  match ending {
-    "SIGTERM" => game.signal(:term)
-    "SIGHUP" => game.signal(:hup)
-    "end of input" => game.close_input()
-    else => game.type_text(ending)
-  }
-
-  code = game.wait_for_exit(5s)
+  code = end_by(game, ending)
   (read_file(name), code)
 }
 
 test "a game whose file is wiped at any time leaves all that it would have left anyway" (
   turns: List<Turn>,
   start_choice: u8,
-  ending_choice: u8,
+  ending: Ending,
 ) with scenarios {
   starts = [example_lines, "dinner-gong 1 / play 3 D", "dinner-gong 1 / best 1 p{first_win}"]
-  endings = ["q", "\x03", "SIGTERM", "SIGHUP", "end of input"]
-  (start, ending) = (starts[start_choice % starts.size], endings[ending_choice % endings.size])
+  start = starts[start_choice % starts.size]
   wiped = turns.first_items(5)
   on_machine(() => {
     left_alone = wiped.map(turn => Turn { ..turn, wipe: none })
