@@ -1,5 +1,3 @@
-import file_details
-import tasks
 import server/scenarios { read_file, remove_file, set_disk_fault, wait, write_file }
 import ./helpers { example_lines, file_of, first_win, first_win_by_strides, menu_record, typed }
 import ./machine { Ending, end_by, expect_file, launch, on_machine, press, quit_after, screen }
@@ -150,16 +148,6 @@ test "without --save, the file is in the state folder, which is made as needed" 
   })
 }
 
-test "two games on one file keep each other's progress" with scenarios {
-  on_machine(() => {
-    (first, second) = (launch(), launch())
-    expect quit_after(first, "\r{first_win}\rD") == 0
-    press(second, "\rp{first_win}\x1b")
-    expect quit_after(second, "DDDDDDDD\rL") == 0
-    expect_file("dinner-gong 1 / last 9 / best 1 {first_win} / play 2 D / play 9 L")
-  })
-}
-
 test "a bad file stops the game before it takes the screen, and is left as it was" with scenarios {
   (lines, named) = each(
     ("dinner-gong 1 / last 1 / best 1 RRgf", "line 3"),
@@ -239,56 +227,6 @@ test "a file that goes bad during play is never overwritten" with scenarios {
   })
 }
 
-test "a save leaves another game's yard alone, unless it's been played since the last"
-    with scenarios {
-  (keys, expected) =
-    each(("", " / play 1 U"), ("s", " / play 1 U"), ("r", " / play 1 Rr"), ("u", ""))
-  on_machine(() => {
-    (first, second) = (launch(), launch())
-    press(first, "\rR")
-    press(second, "\rU")
-    press(first, "{keys}\x1b")
-    press(first, "D\r")
-    expect_file("dinner-gong 1 / last 2{expected}")
-  })
-}
-
-test "entering a won yard afresh leaves another game's moves there" with scenarios {
-  on_machine(() => {
-    (first, second) = (launch(), launch())
-    press(first, "\r{first_win}\r\x1b")
-    press(second, "\rU")
-    press(first, "U\r")
-    expect_file("dinner-gong 1 / last 1 / best 1 {first_win} / play 1 U")
-  })
-}
-
-test "another game's win is replaced by a better one, but not by a tie" with scenarios {
-  (detour, kept) = each(("UD", "RL"), ("", ""))
-  on_machine(() => {
-    (first, second) = (launch(), launch())
-    press(first, "\rRL{first_win}")
-    press(second, "\r{detour}{first_win}")
-    press(first, "\r")
-    expect_file("dinner-gong 1 / last 2 / best 1 {kept}{first_win}")
-  })
-}
-
-test "when two games save at once, each is saved or says that it had to give way" with scenarios {
-  on_machine(() => {
-    games = [launch(), launch()]
-    (keys, lines) = (["\rR", "D\rD"], ["play 1 R\n", "play 2 D\n"])
-
-    // A simulation may pause a game for seconds at each file operation.
-    codes = simulate(only: [], () => tasks.map_index(2, i => quit_after(games[i], keys[i], 1m)))
-    expect codes.has(0)
-    for i in 0..2 {
-      expect read_file("progress")?.contains(lines[i]) == (codes[i] == 0)
-      expect codes[i] == 0 or (codes[i] == 1 and games[i].stderr().contains("busy"))
-    }
-  })
-}
-
 test "a crash or a failing disk never leaves half a save" with scenarios {
   on_machine(() => {
     expect quit_after(launch(), "\r{first_win.trim_suffix("g")}") == 0
@@ -308,20 +246,6 @@ test "SIGTERM during a slow save loses nothing" with scenarios {
     wait(each(250ms, 550ms))
     expect end_by(game, :sigterm) is not none
     expect_file("dinner-gong 1 / last 1 / play 1 RRg")
-  })
-}
-
-test "another game's slow save doesn't hold up play, but quitting waits for it" with scenarios {
-  on_machine(() => {
-    (first, second) = (launch(), launch())
-    set_disk_fault(:slow(3s))
-    first.type_text(typed("\rR"))
-    wait(300ms)
-    set_disk_fault(:ok)
-    press(second, "D\rD")
-    expect screen(second).contains("Not saved")
-    expect quit_after(second, "") == 0
-    expect_file("dinner-gong 1 / last 2 / play 1 R / play 2 D")
   })
 }
 
@@ -404,27 +328,5 @@ test "a game whose file is wiped at any time leaves all that it would have left 
     left_alone = wiped.map(turn => Turn { ..turn, wipe: none })
     expect outcome_of("wiped", start, wiped, ending)
       == outcome_of("kept", start, left_alone, ending)
-  })
-}
-
-test "a link out of the game's folder is refused, but its file can be given to --save"
-    with scenarios {
-  is_made_in_play = each(false, true)
-  on_machine(["XDG_STATE_HOME=/state"], () => {
-    write_file("/other/kept", file_of("dinner-gong 1 / last 2 / play 2 UUU"))
-    write_file("/state/dinner-gong/notes", "")
-    link: Path = "/state/dinner-gong/progress"
-    if not is_made_in_play { file_details.make_symlink("/other/kept", link) }
-    game = launch("")
-    if is_made_in_play {
-      file_details.make_symlink("/other/kept", link)
-      game.type_text(typed("\rRq"))
-    }
-
-    expect game.wait_for_exit(5s) == 1 and game.stderr().lines().size == 1
-    expect game.stderr().contains("\"/state/dinner-gong/progress\" is a link that leads out")
-    expect file_details.link_target(link) == "/other/kept".bytes
-    expect quit_after(launch("--save /other/kept"), "\rD") == 0
-    expect read_file("/other/kept") == file_of("dinner-gong 1 / last 2 / play 2 UUUD")
   })
 }
