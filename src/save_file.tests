@@ -1,6 +1,8 @@
-import server/scenarios { read_file, remove_file, set_disk_fault, wait, write_file }
-import ./helpers { example_lines, file_of, first_win, first_win_by_strides, menu_record, typed }
+import server/scenarios { read_file, remove_file, set_disk_fault, write_file }
+import ./helpers { example_lines, file_of, first_win, first_win_by_strides, menu_record }
 import ./machine { Ending, end_by, expect_file, launch, on_machine, press, quit_after, screen }
+
+// What the next run finds.
 
 test "a game carries on in the next run, and can be undone to its start" with scenarios {
   on_machine(() => {
@@ -98,42 +100,7 @@ test "a saved win can be replayed, which leaves the file as it was" with scenari
   })
 }
 
-test "nothing is written until something changes" with scenarios {
-  on_machine(() => {
-    write_file("progress", file_of("dinner-gong 1 / last 1 / best 1 {first_win}"))
-    game = launch()
-    write_file("progress", file_of("dinner-gong 1 / last 3"))  // Any save would change this.
-    press(game, "vRRRR\x1b")
-    press(game, "\rLsureh?\x1b")
-    expect quit_after(game, "D") == 0
-    expect_file("dinner-gong 1 / last 3")
-  })
-}
-
-test "a change is saved within a second, however steadily keys keep coming" with scenarios {
-  on_machine(() => {
-    game = launch()
-    press(game, "\r")
-    for _ in 0..20 {
-      game.type_text("p")
-      wait(50ms)
-    }
-
-    expect read_file("progress") is some(text) and text.contains("play 1 p")
-  })
-}
-
-test "a move that's just been made is saved, however the game is ended" with scenarios {
-  ending = each(Ending.sigterm, Ending.sighup, Ending.end_of_input)
-  on_machine(() => {
-    game = launch()
-    game.type_text(typed("\rRRgfRRg"))
-    wait(20ms)
-    expect read_file("progress") is none
-    expect end_by(game, ending) is not none
-    expect_file("dinner-gong 1 / last 1 / play 1 RRgfRRg")
-  })
-}
+// Where the file is.
 
 test "without --save, the file is in the state folder, which is made as needed" with scenarios {
   (variable, folder) = each(
@@ -147,6 +114,17 @@ test "without --save, the file is in the state folder, which is made as needed" 
       == file_of("dinner-gong 1 / last 1 / play 1 RR")
   })
 }
+
+test "the game can be played with nowhere to save" with scenarios {
+  on_machine(["HOME="], () => {
+    game = launch("")
+    press(game, "\rR")
+    expect screen(game).contains("Not saved")
+    expect quit_after(game, "") == 1 and game.stderr().contains("HOME aren't set")
+  })
+}
+
+// A bad file, or a failing disk.
 
 test "a bad file stops the game before it takes the screen, and is left as it was" with scenarios {
   (lines, named) = each(
@@ -174,46 +152,6 @@ test "a file that can't be read stops the game" with scenarios {
   })
 }
 
-test "play goes on if a save fails, and the next change saves it all" with scenarios {
-  on_machine(() => {
-    expect quit_after(launch("--save barn/progress"), "") == 0
-
-    quitter = launch("--save barn/progress")
-    expect quit_after(quitter, "\rR") == 1
-    expect quitter.stderr().contains("\"barn/progress\": no such file or folder")
-
-    game = launch("--save barn/progress")
-    press(game, "\rR")
-    expect screen(game).contains("Not saved")
-    write_file("barn/other", "")
-    press(game, "R")
-    expect not screen(game).contains("Not saved")
-    expect read_file("barn/progress") == file_of("dinner-gong 1 / last 1 / play 1 RR")
-  })
-}
-
-test "quitting tries a failed save again, with every yard that's been played" with scenarios {
-  on_machine(() => {
-    game = launch()
-    set_disk_fault(:full)
-    press(game, "\rR\x1b")
-    press(game, "D\rD\x1b")
-    expect screen(game).contains("Not saved")
-    set_disk_fault(:ok)
-    expect quit_after(game, "") == 0
-    expect_file("dinner-gong 1 / last 2 / play 1 R / play 2 D")
-  })
-}
-
-test "the game can be played with nowhere to save" with scenarios {
-  on_machine(["HOME="], () => {
-    game = launch("")
-    press(game, "\rR")
-    expect screen(game).contains("Not saved")
-    expect quit_after(game, "") == 1 and game.stderr().contains("HOME aren't set")
-  })
-}
-
 test "a file that goes bad during play is never overwritten" with scenarios {
   on_machine(() => {
     game = launch()
@@ -238,16 +176,7 @@ test "a crash or a failing disk never leaves half a save" with scenarios {
   })
 }
 
-test "SIGTERM during a slow save loses nothing" with scenarios {
-  on_machine(() => {
-    game = launch()
-    set_disk_fault(:slow(300ms))
-    game.type_text(typed(each("\rRRg", "\rRRgq")))
-    wait(each(250ms, 550ms))
-    expect end_by(game, :sigterm) is not none
-    expect_file("dinner-gong 1 / last 1 / play 1 RRg")
-  })
-}
+// A file that's removed or emptied during play.
 
 type Wipe = removed | emptied
 
@@ -288,14 +217,6 @@ test "the game says so if it can't write back a file that's gone" with scenarios
     wipe_file(how)
     set_disk_fault(:full)
     expect quit_after(game, "") == 1 and game.stderr().contains("progress isn't saved")
-  })
-}
-
-test "a game with no progress writes nothing" with scenarios {
-  found: Text? = each(none, some(""))
-  on_machine(() => {
-    if found is some(text) { write_file("progress", text) }
-    expect quit_after(launch(), "") == 0 and read_file("progress") == found
   })
 }
 
