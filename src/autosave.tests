@@ -89,3 +89,13 @@ test "quitting tries a failed save again, with every yard that's been played" wi
     expect_file("dinner-gong 1 / last 2 / play 1 R / play 2 D")
   })
 }
+
+test "Ctrl-C says why progress isn't saved, and still exits 130" with scenarios {
+  on_machine(() => {
+    game = launch("--save barn/progress")
+    press(game, "\rR")
+    expect screen(game).contains("Not saved") and end_by(game, :ctrl_c) == 130
+    expect game.stderr()
+      == "dinner-gong: progress isn't saved: \"barn/progress\": no such file or folder\n"
+  })
+}

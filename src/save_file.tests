@@ -1,4 +1,4 @@
-import server/scenarios { read_file, remove_file, set_disk_fault, write_file }
+import server/scenarios { read_file, remove_file, run_command, set_disk_fault, write_file }
 import ./helpers { example_lines, file_of, first_win, first_win_by_strides, menu_record }
 import ./machine { Ending, end_by, expect_file, launch, on_machine, press, quit_after, screen }
 
@@ -78,6 +78,25 @@ test "only a better win replaces the best, even if it's cut short by Ctrl-C" wit
   })
 }
 
+test "a restart that changes nothing leaves the moves before it in the best win" with scenarios {
+  on_machine(() => {
+    expect quit_after(launch(), "\rRLr{first_win_by_strides}") == 0
+    expect_file("dinner-gong 1 / last 1 / best 1 RL{first_win}")
+  })
+}
+
+test "a refused scoop and a capital G are no moves, and aren't kept" with scenarios {
+  on_machine(() => {
+    game = launch()
+    press(game, "\rfff")
+    refused = screen(game)
+    expect refused.contains("Feed ○○") and refused.contains("The feed is all gone.")
+    press(game, "G")
+    expect screen(game) == refused and quit_after(game, "") == 0
+    expect_file("dinner-gong 1 / last 1 / play 1 ff")
+  })
+}
+
 test "a saved win can be replayed, which leaves the file as it was" with scenarios {
   on_machine(() => {
     write_file("progress", file_of(example_lines))
@@ -121,6 +140,16 @@ test "the game can be played with nowhere to save" with scenarios {
     press(game, "\rR")
     expect screen(game).contains("Not saved")
     expect quit_after(game, "") == 1 and game.stderr().contains("HOME aren't set")
+  })
+}
+
+test "--help and an unknown option are answered without making a file or a folder" with scenarios {
+  on_machine(["XDG_STATE_HOME=/state"], () => {
+    (help, unknown) = (run_command("--help"), run_command("--load"))
+    expect help.exit_code == 0 and help.stdout.contains("--save FILE")
+    expect unknown.exit_code == 2
+    expect unknown.stderr == "dinner-gong: unknown option --load (see --help)\n"
+    expect not io.exists("/state")
   })
 }
 
@@ -194,6 +223,16 @@ test "ending the game writes back a file that was removed or emptied" with scena
     press(game, key)
     expect game.exit_code() == code
     expect_file("dinner-gong 1 / last 1 / best 1 {first_win} / play 2 UUU")
+  })
+}
+
+test "ending the game makes its folder again if that was removed" with scenarios {
+  on_machine(["XDG_STATE_HOME=/state"], () => {
+    game = launch("")
+    press(game, "\rR")
+    io.remove_tree("/state/dinner-gong")
+    expect read_file("/state/dinner-gong/progress") is none and quit_after(game, "") == 0
+    expect read_file("/state/dinner-gong/progress") == file_of("dinner-gong 1 / last 1 / play 1 R")
   })
 }
 

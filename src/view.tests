@@ -2,8 +2,8 @@ import extra/tui { Mods }
 import ./animal { Kind }
 import ./art
 import ./helpers {
-  after, first_win, first_win_by_strides, menu_record, solutions, step_of, stride_by_steps, typed,
-  unwrapped,
+  after, file_of, first_win, first_win_by_strides, menu_record, solutions, step_of, stride_by_steps,
+  typed, unwrapped,
 }
 import ./levels { levels }
 import ./save_format
@@ -211,6 +211,16 @@ test "h and ? swap the brief for a hint or the rules, and back" {
   expect screen_after(each("hh", "??")) == screen_after("")
 }
 
+test "the next yard that's entered shows its brief, and the same earshot" {
+  var player = Player(0)
+  shown = player.press("eh")
+  expect shown.contains("earshot: gong") and shown.contains("Hint:")
+  _ = player.press("\x1b")
+  next = player.press("D\r")
+  expect next.contains("The hands have laid their supper") and not next.contains("Hint:")
+  expect next.contains("Yard 2") and next.contains("earshot: gong")
+}
+
 test "the rules give every number" {
   var player = Player(0)
   screen = unwrapped(player.press("?"))
@@ -331,6 +341,15 @@ test "Space, Tab, v and x skip a rush, and are no move" {
   expect player.press(each(" ", "\t", "v", "x")) == watcher.wait(30)
   expect player.press("f").count("goat  ♪[6]") == 2
   expect save_format.format(player.state.app.progress).ends_with("play 1 RRgfRRgf\n")
+}
+
+test "a paste lets a rush run on, and isn't taken for keys" {
+  var player = Player(0)
+  running = player.press(first_win_by_strides)
+  expect player.press("\x1b[200~u\x1b[201~") == running and player.yard().is_in_motion()
+  expect player.wait(30).contains("Everybody's home")
+  expect save_format.format(player.state.app.progress)
+    == file_of("dinner-gong 1 / last 1 / best 1 {first_win}")
 }
 
 test "with no rush, Space changes nothing" {

@@ -18,7 +18,7 @@ import time
 from concurrent.futures import ThreadPoolExecutor
 from pathlib import Path
 
-KEYS = {"R": "\x1b[C", ">": "\x1b[1;2C"}
+KEYS = {"L": "\x1b[D", "R": "\x1b[C", ">": "\x1b[1;2C"}
 CTRL_C, CTRL_L, CTRL_Z = "\x03", "\x0c", "\x1a"
 LEAVE_SCREEN = "\x1b[?1049l"
 NEARLY_WON = "dinner-gong 1\nlast 1\nplay 1 RRgfRRg>>>\n"
@@ -75,13 +75,13 @@ class Game:
         os.close(self.keyboard)
         os.close(self.terminal)
 
-    def shows(self, text):
+    def shows(self, text, times=1):
         while select.select([self.keyboard], [], [], 0)[0]:
             self.output += os.read(self.keyboard, 65536)
-        return text.encode() in self.output
+        return self.output.count(text.encode()) >= times
 
-    def wait_for(self, text):
-        wait_until(lambda: self.shows(text), text)
+    def wait_for(self, text, times=1):
+        wait_until(lambda: self.shows(text, times), text)
 
     def saved(self):
         return self.file.read_text() if self.file.exists() else None
@@ -198,6 +198,22 @@ def ctrl_z_when_the_save_fails():
         assert not game.shows("isn't saved")
 
 
+def ctrl_z_in_a_replay():
+    file = Path(tempfile.mkdtemp(dir=".")) / "progress"
+    file.write_text(WON)
+    with Game(file) as game:
+        game.press("vRRRR" + CTRL_Z)
+        assert game.next_report() == "suspended"
+        game.resume()
+        game.wait_for("Replay 1: First Day")
+        game.wait_for("♪[3]", times=2)
+        game.press("L")
+        game.wait_for("♪ 0 ?", times=2)
+        game.press("q")
+        game.wait_for(LEAVE_SCREEN)
+        assert game.next_report() == "0" and game.saved() == WON
+
+
 def by_key(game, keys):
     game.press(keys + CTRL_Z)
 
@@ -239,6 +255,7 @@ cases = [(signal_on_frozen_terminal, unsaved, *stall, number)
 cases += [(suspended_game_has_saved, unsaved, suspend)
           for unsaved in UNSAVED for suspend in [by_key, by_signal]]
 cases += [(signal_amid_keys,), (ctrl_z_straight_after_a_win,), (ctrl_z_when_the_save_fails,)]
+cases += [(ctrl_z_in_a_replay,)]
 
 # Most of the time goes on waiting for a frozen game to end, so the cases run side by side.
 with ThreadPoolExecutor(len(cases)) as pool:
