@@ -6,6 +6,11 @@ import ./ground { Tile }
 import ./mind { Sound, max_trust, trust_gained, trust_lost }
 import ./yard { Yard }
 
+// Wraps the text to fit the screen, in place of the line breaks that it was written with.
+pub fn show_paragraph(text: Str, style: Style = Style {}) {
+  ui.text(text.replace("\n", " "), style: style)
+}
+
 // At 80 by 24, these just fit under the tallest ledger, which is a row taller than the yard.
 pub fn show_rules() {
   earshots = Sound.all.map(sound => "{sound.name} {sound.earshot}").join(", ")

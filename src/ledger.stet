@@ -9,7 +9,7 @@ import ./yard { Bull, Yard }
 
 pub const width = 33
 
-const rows_of_text = 3  // the heading, and the key to the marks
+const heading_and_key_rows = 3
 
 pub fn show(yard: Yard) {
   var rows = List<List<Run>>()
@@ -17,7 +17,7 @@ pub fn show(yard: Yard) {
   if yard.bull is some(bull) { rows.push(bull_row(yard, bull)) }
 
   // The height is fixed so that in a short terminal, whatever is below gives way first.
-  ui.column(width: :fixed(width), height: :fixed(rows.size + rows_of_text), () => {
+  ui.column(width: :fixed(width), height: :fixed(rows.size + heading_and_key_rows), () => {
     ui.label("Trust      gong whistle pail", style: Style { bold: true })
     for row in rows { ui.styled_text(row, wraps: false) }
     ui.label("[n] will follow  ? expects food", style: Style { dim: true })

@@ -33,7 +33,7 @@ pub fn show(app: App, selected: LevelIndex) -> LevelIndex {
       for line in banner { ui.label(line, style: Style { color: :yellow, bold: true }) }
     })
 
-    ui.text((if has_won_all(progress) { ending } else { story }).replace("\n", " "))
+    guide.show_paragraph(if has_won_all(progress) { ending } else { story })
     chosen = ui.list("yards", levels.size, selected, index => ui.label(entry(progress, index)))
     keys: List<Run> = [
       Run {

@@ -1,13 +1,14 @@
 // Tells the player what a move did, and above all who learned what.
 import ./animal { Animal }
 import ./art
+import ./game { Game }
 import ./mind { Mind, Sound, max_trust }
 import ./yard { Feat, Mishap, Move, Refusal, Yard }
 
 // What came of a noise for an animal that heard it, in the order that the news tells them.
 type Lesson = gained | already_full | faded | out_of_reach
 
-pub table explain(refusal: Refusal) -> Str {
+table explain(refusal: Refusal) -> Str {
   :in_the_way      => "You can't walk there."
   :no_gate_to_shut => "There's no open gate beside you with nobody in it."
   :no_feed         => "The feed is all gone."
@@ -32,8 +33,30 @@ table noise(sound: Sound) -> Str {
   :pail    => "Rattle, rattle."
 }
 
+pub fn praise(game: Game) -> Text {
+  (noises, par) = (game.yard().noises, game.level().par)
+  verdict = if noises < par {
+    "which beats par"
+  } else if noises == par {
+    "which is par"
+  } else {
+    "and par is {par}"
+  }
+
+  "Everybody's home, and supper is safe! That took {noises} noises, {verdict}."
+}
+
+// Says what came of the latest move, or why it was refused.
+pub fn latest(game: Game) -> Text {
+  match game.latest {
+    some(:made(move, before)) => report(before, move, game.yard())
+    some(:refused(refusal)) => explain(refusal)
+    none => ""
+  }
+}
+
 // `now` is the yard at any beat since the move.
-pub fn report(before: Yard, move: Move, now: Yard) -> Text {
+fn report(before: Yard, move: Move, now: Yard) -> Text {
   var sentences = List<Text>()
   if before.animals.first_where(animal => animal.mind.heard is not none)?.mind.heard
       is some(sound) {

@@ -21,7 +21,10 @@ const beat_time = 90ms
 // What the screen needs besides the yard: the ledger to its right, and a heading, the news, the
 // rules and the keys above and below it.
 const gutter = 2
-const rows_of_text = 15
+const rows_around_yard = 15
+
+// Text below the yard wraps here, however wide the terminal is.
+const max_text_width = 100
 
 const move_keys: List<(Key, Move)> = [
   (:up, :walk(:up)),
@@ -134,7 +137,8 @@ fn show_what_fits(screen: Screen) {
 fn ledger_column(scale: Scale) -> Size { grid.width * scale.columns + gutter }
 
 fn fits(scale: Scale, columns: Size, rows: Size) -> Bool {
-  columns >= ledger_column(scale) + ledger.width and rows >= grid.height * scale.rows + rows_of_text
+  columns >= ledger_column(scale) + ledger.width
+    and rows >= grid.height * scale.rows + rows_around_yard
 }
 
 // These work both in a yard and in a replay.
@@ -191,13 +195,15 @@ fn show_yard(screen: Screen, scale: Scale, columns: Size) {
     ledger.show(game.yard())
   })
 
-  ui.column(width: :at_most(100), height: :fill, () => {
-    if screen.pane is not :rules { guide.show_legend(game.yard(), scale, min(columns, 100)) }
+  ui.column(width: :at_most(max_text_width), height: :fill, () => {
+    if screen.pane is not :rules {
+      guide.show_legend(game.yard(), scale, min(columns, max_text_width))
+    }
+
     ui.column(height: :fixed(3), () => show_news(game))
     match screen.pane {
-      :brief => ui.text(game.level().brief.replace("\n", " "))
-      :hint =>
-        ui.text("Hint: {game.level().hint.replace("\n", " ")}", style: Style { color: :cyan })
+      :brief => guide.show_paragraph(game.level().brief)
+      :hint => guide.show_paragraph("Hint: {game.level().hint}", Style { color: :cyan })
       :rules => guide.show_rules()
     }
   })
@@ -252,31 +258,12 @@ fn key_runs(keys: [(Str, Str)]) -> List<Run> {
 
 fn show_news(game: Game) {
   match game.yard().phase {
-    :won =>
-      ui.text("{praise(game)} Press Enter to go on.", style: Style { color: :green, bold: true })
+    :won => ui.text("{news.praise(game)} Press Enter to go on.", style: Style {
+      color: :green,
+      bold: true,
+    })
     :lost(mishap) =>
       ui.text("{news.mourn(mishap)} Press u to undo.", style: Style { color: :red, bold: true })
-    :ready | :rushing(_) | :charging => ui.text(latest_news(game), style: Style { color: :yellow })
+    :ready | :rushing(_) | :charging => ui.text(news.latest(game), style: Style { color: :yellow })
   }
-}
-
-fn latest_news(game: Game) -> Text {
-  match game.latest {
-    some(:made(move, before)) => news.report(before, move, game.yard())
-    some(:refused(refusal)) => news.explain(refusal)
-    none => ""
-  }
-}
-
-fn praise(game: Game) -> Text {
-  (noises, par) = (game.yard().noises, game.level().par)
-  verdict = if noises < par {
-    "which beats par"
-  } else if noises == par {
-    "which is par"
-  } else {
-    "and par is {par}"
-  }
-
-  "Everybody's home, and supper is safe! That took {noises} noises, {verdict}."
 }

@@ -52,7 +52,7 @@ pub fn Player.game(self) -> read Game { @state.game() }
 
 pub fn Player.yard(self) -> read Yard { @game().yard() }
 
-pub fn Player.news(self) -> Text { latest_news(@game()) }
+pub fn Player.news(self) -> Text { news.latest(@game()) }
 
 // Returns how far the cook is to the right of her start, and below it.
 pub fn Player.walked(self) -> (Int, Int) {
