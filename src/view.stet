@@ -1,4 +1,6 @@
 // What the screen shows, and what each key does.
+part layout, footer
+
 import extra/term_ui as ui
 import extra/tui { Key, Run, Style }
 import ./app { App }
@@ -17,14 +19,6 @@ import ./replay { Replay }
 import ./yard { Move }
 
 const beat_time = 90ms
-
-// What the screen needs besides the yard: the ledger to its right, and a heading, the news, the
-// rules and the keys above and below it.
-const gutter = 2
-const rows_around_yard = 15
-
-// Text below the yard wraps here, however wide the terminal is.
-const max_text_width = 100
 
 const move_keys: List<(Key, Move)> = [
   (:up, :walk(:up)),
@@ -123,24 +117,6 @@ fn replay_page(edit screen: Screen) {
 
 fn is_beat_due(game: Game) -> Bool { game.yard().is_in_motion() and ui.every("beat", beat_time) }
 
-fn show_what_fits(screen: Screen) {
-  ui.with_size((columns, rows) => {
-    if Scale.all.last_where(scale => fits(scale, columns, rows)) is some(scale) {
-      show_yard(screen, scale, columns)
-    } else {
-      ledger.show(screen.game().yard())
-      ui.text("The yard needs a terminal of 80 by 24.")
-    }
-  })
-}
-
-fn ledger_column(scale: Scale) -> Size { grid.width * scale.columns + gutter }
-
-fn fits(scale: Scale, columns: Size, rows: Size) -> Bool {
-  columns >= ledger_column(scale) + ledger.width
-    and rows >= grid.height * scale.rows + rows_around_yard
-}
-
 // These work both in a yard and in a replay.
 fn handle_shared_keys(edit screen: Screen) {
   if ui.is_pressed(:char('e')) { screen.previewed = next_preview(screen.previewed) }
@@ -185,85 +161,4 @@ fn Screen.go_on(edit self) {
   @app.finish_motion()
   if not @app.game().is_won() { return }
   if LevelIndex.of(@app.game().level_index + 1) is some(next) { @enter(next) } else { @leave() }
-}
-
-fn show_yard(screen: Screen, scale: Scale, columns: Size) {
-  game = screen.game()
-  show_heading(if screen.page is :replay(_) { "Replay" } else { "Yard" }, game, scale)
-  ui.row(gap: gutter, () => {
-    board.show(game.yard(), scale, screen.previewed)
-    ledger.show(game.yard())
-  })
-
-  ui.column(width: :at_most(max_text_width), height: :fill, () => {
-    if screen.pane is not :rules {
-      guide.show_legend(game.yard(), scale, min(columns, max_text_width))
-    }
-
-    ui.column(height: :fixed(3), () => show_news(game))
-    match screen.pane {
-      :brief => guide.show_paragraph(game.level().brief)
-      :hint => guide.show_paragraph("Hint: {game.level().hint}", Style { color: :cyan })
-      :rules => guide.show_rules()
-    }
-  })
-
-  show_footer(screen)
-}
-
-fn show_footer(screen: Screen) {
-  earshot = if screen.previewed is some(sound) { "earshot: {sound.name}" } else { "earshot" }
-  shared =
-    key_runs([("e", earshot), ("h", "hint"), ("?", "rules"), ("Esc", "yards"), ("q", "quit")])
-  notice = guide.save_notice(screen.app.has_save_failed)
-  (upper, lower) = if screen.page is :replay(replay) {
-    at_win: List<Run> = if replay.game.is_won() { key_runs([("Enter", "yards")]) } else { [] }
-    (key_runs([("→", "next move"), ("←", "move back")]) + at_win + notice, shared)
-  } else {
-    moves = key_runs([
-      ("←↑↓→", "walk"),
-      ("+Shift", "stride"),
-      ("g", "gong"),
-      ("w", "whistle"),
-      ("p", "pail"),
-      ("f", "feed"),
-      ("s", "shut gate"),
-      ("u", "undo"),
-    ])
-    (moves, key_runs([("r", "restart")]) + shared + notice)
-  }
-
-  ui.styled_text(upper, wraps: false)
-  ui.styled_text(lower, wraps: false)
-}
-
-fn show_heading(noun: Str, game: Game, scale: Scale) {
-  (level, yard) = (game.level(), game.yard())
-  spent = level.plan.scoops - yard.scoops
-  scoops = if level.plan.scoops == 0 { "none" } else { "●".repeat(yard.scoops) + "○".repeat(spent) }
-  score = "Feed {scoops.pad_end(6)} Noises {yard.noises} (par {level.par})"
-  title = "{noun} {game.level_index + 1}: {level.title}"
-  ui.label("{title.pad_end(ledger_column(scale))}{score}", style: Style { bold: true })
-}
-
-fn key_runs(keys: [(Str, Str)]) -> List<Run> {
-  var runs = List<Run>()
-  for (key, meaning) in keys {
-    runs.push(Run { text: key, style: Style { color: :cyan, bold: true } })
-    runs.push(Run { text: " {meaning}  " })
-  }
-
-  runs
-}
-
-fn show_news(game: Game) {
-  match game.yard().phase {
-    :won => ui.text("{news.praise(game)} Press Enter to go on.", style: Style {
-      color: :green,
-      bold: true,
-    })
-    :lost(mishap) =>
-      ui.text("{news.mourn(mishap)} Press u to undo.", style: Style { color: :red, bold: true })
-    :ready | :rushing(_) | :charging => ui.text(news.latest(game), style: Style { color: :yellow })
-  }
 }

@@ -2,8 +2,7 @@ import extra/tui { Mods }
 import ./animal { Kind }
 import ./art
 import ./helpers {
-  after, file_of, first_win, first_win_by_strides, menu_record, solutions, step_of, stride_by_steps,
-  typed, unwrapped,
+  after, file_of, first_win, first_win_by_strides, solutions, step_of, stride_by_steps, typed,
 }
 import ./levels { levels }
 import ./save_format
@@ -193,12 +192,6 @@ test "a key that only changes what's shown lets a rush run on" {
   expect player.yard().is_in_motion()
 }
 
-test "the heading counts the feed that's left and the noises made" {
-  var player = Player(9)
-  expect player.screen().contains("Feed ●●●●   Noises 0 (par 9)")
-  expect player.press("Lwf").contains("Feed ●●●○   Noises 1 (par 9)")
-}
-
 test "e shows each noise's earshot in turn" {
   expect screen_after("eee").contains("earshot: pail")
   expect screen_after("eee").contains("### .  .  ♪  .  .  .")
@@ -221,72 +214,7 @@ test "the next yard that's entered shows its brief, and the same earshot" {
   expect next.contains("Yard 2") and next.contains("earshot: gong")
 }
 
-test "the rules give every number" {
-  var player = Player(0)
-  screen = unwrapped(player.press("?"))
-  expect screen.contains("gong 9, whistle 5, pail 3.") and screen.contains("Feed reaches 2 steps.")
-  expect screen.contains("gains 3 trust in it, up to 9. If it gets no food, it loses 1.")
-}
-
-test "nothing is cut off in the smallest terminal for each scale" {
-  var player = Player(each(0..levels.size), each((80, 24), (110, 33)))
-  expect not player.press(each("", "h", "?e")).contains("…")
-  for key in solutions[player.game().level_index].chars {
-    expect not player.press("{key}").contains("…")
-  }
-
-  expect not player.wait(30).contains("…")
-}
-
-const bull_rule = "He charges when he hears a noise, or your move leaves you in his lane."
-
-test "the rules say when the bull charges" { expect screen_after("?").contains(bull_rule) }
-
-test "the fullest screen has the yard, the ledger, the news, the rules and the keys" {
-  (size, scale) = each(((80, 24), Scale.small), ((110, 33), Scale.large))
-  var player = Player(9, size)
-  screen = player.press("UUgf?")
-  fence = if scale is :small { "###" } else { "═╪═╪═" }
-  expect screen.count(fence.repeat(grid.width)) == 2 * scale.rows
-  player.expect_every_trust()
-  expect player.bull_row() == "Bull" and not screen.contains("…")
-  for wanted in [
-    "[n] will follow ? expects food",
-    "♪ in earshot * in reach of feed",
-    "Food! More trust in the gong from Gt1 and Gt2. No food: less trust in the gong from Pg5.",
-    "The feed didn't reach Gs3 and Gs4.",
-    "HEAR Steps",
-    "LEARN Feed",
-    "RUN An animal",
-    "HERD 3 who touch",
-    "BULL {bull_rule}",
-    "WIN Have every kind in its own pen, with nobody in the supper.",
-    "f feed s shut gate",
-    "Esc yards q quit",
-  ] {
-    expect unwrapped(screen).contains(wanted)
-  }
-}
-
-test "all four sentences of a scoop's news fit between the fullest ledger and the rules" {
-  var player = Player(9, each((80, 24), (110, 33)))
-  screen = unwrapped(player.press("wfUwfUUwfDDDLwf?"))
-  told = player.news()
-  expect told.count(".") == 4 and screen.contains(told) and not screen.contains("…")
-}
-
 test "Enter doesn't leave a yard that isn't won" { expect screen_after("\r") == screen_after("") }
-
-test "the yard is drawn as large as fits" {
-  (size, expected) = each(
-    ((110, 33), "^..^1"),
-    ((109, 33), " . Pg1"),
-    ((110, 32), " . Pg1"),
-    ((79, 24), "needs a terminal"),
-  )
-  var player = Player(1, size)
-  expect player.screen().contains(expected)
-}
 
 test "a yard that's left in mid-rush is at rest on coming back, with no news" {
   var player = Player()
@@ -302,36 +230,6 @@ test "a lost yard is still lost after a visit to another" {
   _ = player.press("U\rU\x1b")
   expect player.press("D\r").contains("supper is ruined")
   expect not player.press("u").contains("supper is ruined")
-}
-
-test "a replay lists the keys that work in it" {
-  var player = Player.replaying(0)
-  shared = "e earshot h hint ? rules Esc yards q quit"
-  expect unwrapped(player.screen()).ends_with("pen. → next move ← move back {shared}")
-  expect unwrapped(player.press("R".repeat(16))).ends_with("← move back Enter yards {shared}")
-  _ = player.press("q")
-  expect player.session.has_quit()
-}
-
-test "every screen shows that a save has failed, and hides nothing for it" {
-  (level, size): (LevelIndex, (Int, Int)) = (each(0, 9), each((80, 24), (110, 33)))
-  var player = Player.replaying(level, size)
-  page = each("replay", "menu", "yard")
-  if page != "replay" { _ = player.press("\x1b") }
-  if page == "yard" { _ = player.press("\r") }
-  before = player.press(each("", "UUgf?ee", "h{"R".repeat(52)}"))
-  player.state.app.note_failed_save()
-  expect player.screen().contains("Not saved") and not before.contains("…")
-  expect unwrapped(player.screen().replace("Not saved", "")) == unwrapped(before)
-}
-
-test "a yard lists every key, with room for the longest earshot and a failed save" {
-  var player = Player(9, each((80, 24), (110, 33)))
-  player.state.app.note_failed_save()
-  expect unwrapped(player.press("ee")).ends_with(
-    "←↑↓→ walk +Shift stride g gong w whistle p pail f feed s shut gate u undo "
-      + "r restart e earshot: whistle h hint ? rules Esc yards q quit Not saved"
-  )
 }
 
 test "Space, Tab, v and x skip a rush, and are no move" {
