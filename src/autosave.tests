@@ -1,4 +1,3 @@
-// When the game saves, and what it does if that fails.
 import server/scenarios { read_file, set_disk_fault, wait, write_file }
 import ./helpers { file_of, first_win, typed }
 import ./machine { Ending, end_by, expect_file, launch, on_machine, press, quit_after, screen }

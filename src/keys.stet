@@ -17,10 +17,7 @@ const move_keys: List<(Key, Move)> = [
 // other keys do.
 fn handle_keys(edit screen: Screen) {
   // Left to term_ui, Ctrl-Z would suspend the game before main could save.
-  if ui.is_pressed(:char('z'), mods: :ctrl) {
-    screen.wants_to_suspend = true
-    ui.quit()
-  }
+  if ui.is_pressed(:char('z'), mods: :ctrl) { stop_view(edit screen, :suspend) }
 
   match screen.page {
     :menu(selected) => handle_menu_keys(edit screen, selected)
@@ -28,7 +25,12 @@ fn handle_keys(edit screen: Screen) {
     :replay(_) => handle_replay_keys(edit screen)
   }
 
-  if ui.is_pressed(:char('q')) { ui.quit() }
+  if ui.is_pressed(:char('q')) { stop_view(edit screen, :quit) }
+}
+
+fn stop_view(edit screen: Screen, stop: Stop) {
+  screen.stop_asked = stop
+  ui.quit()
 }
 
 // The menu's list takes the arrows itself.

@@ -25,12 +25,18 @@ type Pane = brief | hint | rules
 
 type Page = menu(selected: LevelIndex) | yard | replay(Replay)
 
+// Why the view has stopped.
+pub type Stop =
+  | quit       // by q
+  | suspend    // by Ctrl-Z or SIGTSTP
+  | interrupt  // by Ctrl-C, another signal or the end of the input
+
 pub type Screen {
   pub app: App,
   page: Page,
   pane: Pane = :brief,
   previewed: Sound? = none,
-  pub wants_to_suspend: Bool = false,
+  pub stop_asked: Stop? = none,  // by a key, until main has acted on it
 }
 
 pub fn Screen.new(progress: Progress) -> Screen {
