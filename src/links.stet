@@ -1,7 +1,9 @@
 // Finds a link that leads out of the game's folder, before the program's limits do. They would deny
 // it too, but with advice that's meant for a programmer.
 //
-// Any look outside the folder brings that advice, so a path is followed there as it's written.
+// Any look outside the folder brings that advice, so only the links inside it are read. Outside, a
+// path is followed as it's written, which misses any link there that leads back in. So for a path
+// that seems to end outside, the game has to guess whether it really does.
 part of save_file
 
 import file_details
@@ -16,16 +18,35 @@ type Names = List<Text>
 type GameFolder { path: Path, written: Names?, real: Names }
 
 // Returns false if it can't tell, which leaves the read or the save to say what's wrong.
-fn leads_out(path: Path, folder_path: Path) -> Bool {
-  {
-    folder = GameFolder(folder_path)
-    end = folder.follow(folder.names_of(path) else return false) else return false
-    not folder.holds(end) and (not folder.may_come_back(end) or is_denied(path))
-  } catch io.Error(_) {
-    false
-  }
+fn leads_out(path: Path, folder: Path) -> Bool {
+  GameFolder(folder).is_left_by(path) catch io.Error(_) { false }
 }
 
+fn GameFolder.is_left_by(self, path: Path) -> Bool {
+  names = @names_of(path) else return false  // It doesn't start in this folder.
+  end = @follow(names) else return false     // The read or the save will report the loop.
+  if @holds(end) { return false }
+  if @may_come_back(end) { is_denied(path) } else { true }
+}
+
+// Guesses, without looking outside, whether a place there is really one of the folder's files.
+//
+// Any leading part of the place may be a link to the folder, as /game might be in /game/old/file.
+// Nothing in the folder says how long that part is, so every tail is tried: game/old/file, old/file
+// and file. If one of them is found in the folder, the link may come back.
+fn GameFolder.may_come_back(self, outside: Names) -> Bool {
+  for start in 0..outside.size {
+    if @follow(outside[start..]) is some(end) and @path_to(end) is some(path) and io.exists(path) {
+      return true
+    }
+  }
+
+  false
+}
+
+// Settles that guess by asking the limits, which can see the whole way. This is the one look that
+// may go outside the folder, and it's worth the risk, since refusing would break a link that works.
+// If the link does come back, nothing is printed. If not, the player gets the limits' advice too.
 fn is_denied(path: Path) -> Bool {
   _ = io.stat(path) catch io.Error { reason: :denied, .. } { return true }
   false
@@ -79,15 +100,4 @@ fn GameFolder.follow(self, names: [Text]) -> Names? {
   }
 
   place
-}
-
-// A place outside may be a file of the folder's under another name, if it ends as that file does.
-fn GameFolder.may_come_back(self, outside: Names) -> Bool {
-  for start in 0..outside.size {
-    if @follow(outside[start..]) is some(end) and @path_to(end) is some(path) and io.exists(path) {
-      return true
-    }
-  }
-
-  false
 }

@@ -33,8 +33,9 @@ pub fn SaveFile.usual() -> SaveFile {
   :in_state_folder(game_folders().first() else return :nowhere)
 }
 
-// Fails if the path is a link that the game may not follow.
-fn SaveFile.path(self) -> Path? {
+// Returns the path once its links have been walked on the disk, or none if there's nowhere to save.
+// Fails if one leads out of the game's folder. Links can change, so this is done at every use.
+fn SaveFile.check_path(self) -> Path? {
   path: Path = match self {
     :chosen(chosen) => chosen
     :in_state_folder(folder) => "{folder}/progress"
@@ -49,14 +50,14 @@ fn SaveFile.path(self) -> Path? {
 }
 
 pub fn SaveFile.load(self) -> Progress {
-  path = @path() else return Progress()
+  path = @check_path() else return Progress()
   contents = io.read(path) catch io.Error { reason: :missing, .. } { return Progress() }
   parse(path, contents, Progress())
 }
 
 // Returns whether the file is missing or empty.
 pub fn SaveFile.is_blank(self) -> Bool {
-  path = @path() else return true
+  path = @check_path() else return true
   found = io.stat(path) else return true
   found.kind is :file and found.size == 0
 }
@@ -65,7 +66,7 @@ pub fn SaveFile.is_blank(self) -> Bool {
 // games are to be replaced, and `wait` is how long to wait for that game's save to end. A missing
 // or empty file gets every yard's game.
 pub fn SaveFile.save(self, progress: Progress, played: Set<LevelIndex>, wait: Duration) {
-  path = @path() else fail Problem.no_state_folder
+  path = @check_path() else fail Problem.no_state_folder
   if self is :in_state_folder(folder) { io.make_folders(folder) }
   io.update(path, wait: wait, contents => {
     found = contents else []

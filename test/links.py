@@ -75,7 +75,7 @@ def drawn_links(seed):
     (folder / "progress").symlink_to(target)
 
     end = (folder / "progress").resolve()
-    # The game knows a third name for its folder only by finding the file there, as NOTES.md says.
+    # The game knows a third name for its folder only by finding the file there, as links.stet says.
     has_third_name = folder.name == "moved" and state == "alias"
     exists = has_third_name or draw.random() < 0.7
     if exists:
