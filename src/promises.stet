@@ -30,17 +30,6 @@ spec fn has_learned(was: Mind, got_food: Bool, now: Mind) -> Bool {
 
 spec fn is_shut(tile: Tile) -> Bool { tile is :shut_gate | :mill_gate }
 
-// Whether there's a way of at most two steps from the animal to the cook, with no fence, hedge or
-// shut gate in between.
-spec fn has_way_to_cook(yard: Yard, animal: Animal) -> Bool {
-  steps_between(animal.at, yard.cook) <= 1 or any between: Spot {
-    steps_between(animal.at, between) == 1
-      and steps_between(between, yard.cook) == 1
-      and not is_shut(yard.ground.at(between))
-      and yard.ground.at(between) is not :fence | :hedge
-  }
-}
-
 // Whether going from one spot to the other is standing still or a single step, which isn't into a
 // gate that was shut.
 spec fn is_fair_step(ground: Ground, from: Spot, to: Spot) -> Bool {

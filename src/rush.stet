@@ -57,12 +57,6 @@ fn Yard.rush(edit self) -> Bool {
 
 // An animal closes the longer of its two gaps to the cook, or else the other.
 fn Yard.next_step(self, animal: Animal) -> Spot? {
-  claim if result is some(ahead) {
-    steps_between(animal.at, ahead) == 1
-      and steps_between(ahead, @cook) < steps_between(animal.at, @cook)
-      and not is_shut(@ground.at(ahead))
-  }
-
   claim if result is none { is_stuck(self, animal) }
   claim if result is some(ahead) {
     is_opening(self, animal, ahead)
@@ -72,6 +66,9 @@ fn Yard.next_step(self, animal: Animal) -> Spot? {
 
   for direction in animal.at.directions_to(@cook) {
     ahead = animal.at.step(direction) else panic("a step toward the cook stays in the yard")
+
+    // Without this step, the claim that an animal is stuck takes half a minute to prove.
+    prove @can_run_onto(animal, ahead) == is_opening(self, animal, ahead)
     if @can_run_onto(animal, ahead) { return ahead }
   }
 

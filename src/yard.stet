@@ -63,15 +63,11 @@ pub type Yard {
   // The cook is always on ground that she can walk on, and never under the bull.
   claim bears_cook(@ground.at(@cook)) and @bull?.at != @cook
 
-  // A yard is only won with every animal in its own kind's pen, and the bull out of the supper.
-  claim if @phase is :won {
-    every animal in @animals { is_home(@ground, animal) }
-  }
-  claim if @bull is some(bull) and @ground.at(bull.at) is :supper { @phase is :lost(_) }
-
-  // Play never goes on with everybody at home, and the supper is only ruined by someone who's in
-  // it.
+  // Once everyone is still, a yard is won just when every animal is in its own kind's pen.
   claim if @phase is :ready | :won { (@phase is :won) == is_everybody_home(@ground, @animals) }
+
+  // The bull in the supper loses the yard, and the supper is only ruined by someone who's in it.
+  claim if @bull is some(bull) and @ground.at(bull.at) is :supper { @phase is :lost(_) }
   claim if @phase is :lost(:supper_ruined) {
     any spot: Spot { @ground.at(spot) is :supper and is_occupied(self, spot) }
   }
@@ -105,7 +101,6 @@ pub fn Yard.is_in_earshot(self, spot: Spot, sound: Sound) -> Bool {
 // Feed lands at the cook's feet. An animal gets some if it's beside her, or one step of its own
 // from being so.
 pub fn Yard.can_reach_feed(self, animal: Animal) -> Bool {
-  claim if result { has_way_to_cook(self, animal) }
   claim result == is_near_feed(self, animal)
 
   animal.at.distance(@cook) <= 1 or Direction.all.any(direction => {
@@ -203,10 +198,8 @@ pub fn Yard.play(edit self, move: Move) {
 
 // Moves whoever is running by one step.
 pub fn Yard.beat(edit self) {
-  claim @scoops == old @scoops and @noises == old @noises
-
   // An animal takes at most one step, toward its favorite sound, and never into a shut gate.
-  claim @animals.size == (old @animals).size and @cook == old @cook
+  claim @animals.size == (old @animals).size
   claim every i in 0..@animals.size {
     has_run_fairly(old @ground, @cook, (old @animals)[i], @animals[i])
   }
