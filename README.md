@@ -1,11 +1,25 @@
 # The Dinner Gong
 
-A farmyard puzzle for the terminal. You're the new ranch cook, with a gong, a whistle, a rattling pail and a little feed. Teach the goats, geese and pigs what your noises mean, and stampede each kind into its own pen without ruining the hands' supper. There are ten yards, each with a par for the fewest noises.
+The Dinner Gong is a farmyard puzzle that you play in a terminal. You're the new ranch cook, with a gong, a whistle, a rattling pail and a little feed. You teach the goats, geese and pigs what your noises mean, and then stampede each kind into its own pen without ruining the ranch hands' supper. There are ten yards, all open from the start, and each has a par for the fewest noises.
+
+## A first game
+
+Build the game, and start it in a terminal of at least 80 by 24. From 110 by 33, it draws the animals as pictures. This example keeps its progress in a new file, and without `--save` the game uses its usual one.
 
     stet build
-    tmp/main [--save FILE]
+    tmp/main --save tmp/example
 
-It needs a terminal of 80 by 24, and draws the animals as pictures from 110 by 33. Every yard is open from the start.
+These keys win yard 1:
+
+1. Press Enter to leave the menu for the first yard.
+2. Press → twice, to stand near both goats.
+3. Press `g` to sound the gong, and then `f` to feed them. They now trust the gong.
+4. Press → twice and then `g`, which lines them up with the gap in their pen.
+5. Press → eight times and then `g`, which calls them in.
+
+The game says "Everybody's home, and supper is safe! That took 3 noises, which is par."
+
+To reach the picture below, press Esc for the menu, ↓ nine times and Enter for yard 10, and then ← and `w`. The goats run to your whistle.
 
 ```
 #############################################  Trust      gong whistle pail
@@ -20,7 +34,11 @@ It needs a terminal of 80 by 24, and draws the animals as pictures from 110 by 3
                                                ♪ in earshot  * in reach of feed
 ```
 
+You are the `@`. `Gt`, `Gs` and `Pg` are the goats, geese and pigs, and their pens have the same letters in lower case. `↓B↓` is the bull, and the arrows mark his lane. The game names the rest in a legend below the yard. The table on the right is the ledger, which shows how much each animal trusts each noise.
+
 ## How to play
+
+You win a yard when every animal is in its own kind's pen. You lose it if anyone runs into the supper, or if the bull catches you or an animal that isn't in a herd. Any move can be undone, even one that loses.
 
 | Key | What it does |
 |-|-|
@@ -45,7 +63,7 @@ It needs a terminal of 80 by 24, and draws the animals as pictures from 110 by 3
 
 Every yard keeps its own game, with all that can be undone, and its best win: fewest noises, then fewest moves, then the earlier. A won yard starts afresh when you next enter it.
 
-It's all saved within a second of each change, before Ctrl-Z suspends the game, and as the game ends. The file is FILE with `--save FILE`, and otherwise dinner-gong/progress under XDG_STATE_HOME, or else under ~/.local/state.
+All of that is saved within a second of each change, before Ctrl-Z suspends the game, and as the game ends. The file is FILE with `--save FILE`, and otherwise dinner-gong/progress under XDG_STATE_HOME, or else under ~/.local/state.
 
     dinner-gong 1
     last 2
@@ -69,7 +87,7 @@ These hold for any yard and any moves. An animal is *called* when it has just he
 - **Feed** reaches an animal just when it's beside you, or 2 steps away with ground between that it can cross. So it never goes through a fence, a hedge or a shut gate.
 - **Running.** Only a called animal moves, and only toward you. A rush goes on until none has a step left to take, or the supper is ruined. No two animals share a spot, only geese swim, only goats climb rocks, and none climbs a stile.
 - **Gates.** Nobody passes through a shut gate, and no gate shuts on anyone. Only you open or shut an ordinary gate. Mill gates rise just when a herd of called animals has a member on a treadmill, and then stay up.
-- **The ground.** Apart from gates, only hedges change: one falls when a called animal runs into it. That it takes a herd is only partly proved (see "Who steps first" below).
+- **The ground.** Apart from gates, only hedges change: one falls when a called animal runs into it. That it takes a herd is only partly proved (see "Crowds" below).
 - **Your moves.** A walk takes you one step, onto open ground or a stile where the bull isn't, or else opens the gate in your way. Shutting gates shuts just the empty, open ones beside you. Only feeding uses feed, a scoop at a time, and only the gong, whistle and pail count as noises.
 - **Refusals.** A move is refused just when the way is blocked, there's no gate to shut, the feed is gone, or the yard is won or lost. It then changes nothing.
 - **The bull** charges just when he hears your noise, or your move leaves you in his lane. He waits for the rush to end, runs straight, turns round at the end of his lane, and stops for a herd. Every rush and every charge ends.
@@ -86,20 +104,21 @@ src/promises.stet and src/outcome.stet have most of the terms that the proofs ar
 
 ## What's only tested
 
-- That every yard can be won in par. Par is the best known, and you may beat it.
-- Who steps first in a crowd. It's proved that the step chosen for an animal closes its longer gap if it can, and enters a hedge only with a herd of called animals. That the rush then takes those steps, nearest animal first, is tested against a plain model.
-- Which keys skip a rush or a charge, and that skipping one gives the same yard as watching it. The rules for running, gates and the bull are proved of each step.
-- That a map becomes the yard that it shows.
-- That each key makes its own move, that a move made during a rush can be undone, that a restart goes back to the start, and the menu's scores and "in play". That a win counts if you leave during its last rush, and that the menu's ending waits for all ten yards.
-- That Shift with an arrow strides in a yard, and does nothing on the menu or in a replay. That a stride arrives at once with its first step's news, and that a best win counts every one of its steps.
-- The file: that it reads back as it was written, which lines are bad, and that a bad file is never overwritten. That a save comes in time, starts from what's in the file, keeps another game's progress, writes everything back to a missing or empty file, and is whole after a simulated kill, power cut or disk fault.
-- That progress is saved before the game is suspended or ends, even on a frozen terminal.
-- Which links are followed, and that the others get one line of advice.
-- That a replay shows what play showed, and changes nothing that's kept. That "Not saved" hides nothing.
-- That the bull's row marks just the noises that he would hear, and gives way before any animal's in a short terminal.
-- That the rules under `?` give the numbers that the game plays by, and fit with everything else at 80 by 24 and 110 by 33.
-- The screen: that every animal's trust is shown in any terminal from 28 by 7, that the ledger's marks are true, that no two things in the yard look alike without color, the earshot, the legend and the news. Of the colors, only that nothing in the yard has the color of its own background, that only the bull and his lane are on red, and that earshot changes them.
+Tests check the following on chosen or generated cases, but no proof covers them.
+
+- **The yards.** Each map becomes the yard that it shows, and every yard can be won in par. Par is the best score that's known, so you may beat it.
+- **Crowds.** It's proved that the step chosen for an animal closes its longer gap if it can, and enters a hedge only with a herd of called animals. A test against a plain model checks that the rush then takes those steps, nearest animal first.
+- **Skipping.** The right keys skip a rush or a charge, and skipping one gives the same yard as watching it. The rules for running, gates and the bull are proved of each step.
+- **The keys.** Each key makes its own move, a move that's made during a rush can be undone, and a restart goes back to the start.
+- **Striding.** Shift with an arrow strides in a yard, and does nothing on the menu or in a replay. A stride arrives at once, with its first step's news, and a best win counts every one of its steps.
+- **The menu.** It shows the right scores, and says which yards are in play. A win counts even if you leave during its last rush, and the ending waits until all ten yards are won.
+- **Replays.** A replay shows what play showed, and changes nothing that's kept.
+- **The file.** It reads back as it was written, its bad lines are found, and a bad file is never overwritten. The right links are followed, and a link that plainly leads out of the game's folder gets one line of advice.
+- **Saving.** A save comes in time, starts from what's in the file and keeps another game's progress. It writes everything back to a missing or empty file, and is whole after a simulated kill, power cut or disk fault. Progress is saved before the game is suspended or ends, even on a frozen terminal.
+- **The ledger.** Every animal's trust is shown in any terminal from 28 by 7, and the marks beside it are true. The bull's row marks just the noises that he would hear, and gives way before any animal's in a short terminal.
+- **The rest of the screen.** The earshot, the legend and the news are right, and "Not saved" hides nothing. The rules under `?` give the numbers that the game plays by, and fit with everything else at 80 by 24 and 110 by 33.
+- **Colors.** No two things in the yard look alike without color. Nothing there has the color of its own background, only the bull and his lane are on red, and showing earshot changes the colors. Nothing else about them is tested.
 
 ## What's checked at run time
 
-As each yard is set up: that nobody starts inside a gate or a fence or on another's spot, though the cook may share one with an animal, and that the animals aren't all home already.
+As each yard is set up, the game checks that nobody starts inside a shut gate or a fence or on another's spot, though the cook may share one with an animal. It also checks that the animals aren't all home already.
